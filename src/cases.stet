@@ -1,0 +1,53 @@
+// The three counts on which a complaint is judged, and the remedies that the desk can offer.
+// Each table runs from least to most.
+
+pub table Inconvenience | title: Str {
+  trifling              | "Trifling"
+  annoying              | "Annoying"
+  serious               | "Serious"
+  dreadful              | "Dreadful"
+  ruinous               | "Ruinous"
+}
+
+pub const max_nights = 7
+
+pub type Nights = Int where 1 <= it <= max_nights
+
+pub table Loyalty | title: Str {
+  basic           | "Basic"
+  silver          | "Silver"
+  gold            | "Gold"
+  platinum        | "Platinum"
+}
+
+pub data Case { inconvenience: Inconvenience, nights: Nights, loyalty: Loyalty }
+
+// Prices are in dollars.
+pub table Remedy | title: Str   | phrase: Str    | price: Int {
+  apology        | "Apology"    | "an apology"   | 0
+  breakfast      | "Breakfast"  | "breakfast"    | 25
+  dinner         | "Dinner"     | "dinner"       | 60
+  upgrade        | "Upgrade"    | "an upgrade"   | 110
+  free_night     | "Free night" | "a free night" | 200
+}
+
+pub fn Remedy.is_more_than(self, other: Remedy) -> Bool {
+  claim result == (@price > other.price)
+
+  Int(self) > Int(other)
+}
+
+pub const all_cases: List<Case> = list_cases()
+
+fn list_cases() -> List<Case> {
+  var cases = List<Case>()
+  for inconvenience in Inconvenience.all {
+    for nights in 1..=max_nights {
+      for loyalty in Loyalty.all { cases.push(Case { inconvenience, nights, loyalty }) }
+    }
+  }
+
+  cases
+}
+
+test "every case is listed once" (case: Case) { expect all_cases.count(each => each == case) == 1 }
