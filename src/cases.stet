@@ -22,6 +22,31 @@ pub table Loyalty | title: Str {
 
 pub data Case { inconvenience: Inconvenience, nights: Nights, loyalty: Loyalty }
 
+pub table Count | title: Str       | levels: Int {
+  inconvenience | "Inconvenience"  | 5
+  stay          | "Length of stay" | max_nights
+  loyalty       | "Loyalty"        | 4
+}
+
+// How strong a case is on one count.
+pub fn Case.level(self, count: Count) -> Int {
+  claim 1 <= result <= count.levels
+
+  match count {
+    :inconvenience => Int(@inconvenience) + 1
+    :stay => @nights
+    :loyalty => Int(@loyalty) + 1
+  }
+}
+
+pub fn Case.describe(self, count: Count) -> Text {
+  match count {
+    :inconvenience => @inconvenience.title
+    :stay => @nights.with_noun("night")
+    :loyalty => @loyalty.title
+  }
+}
+
 // Prices are in dollars.
 pub table Remedy | title: Str   | phrase: Str    | price: Int {
   apology        | "Apology"    | "an apology"   | 0

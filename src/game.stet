@@ -1,21 +1,39 @@
 // The order of play. This module knows nothing about the screen.
 import random
-import ./cases { Case, Remedy, all_cases }
-import ./ledger { Ledger, Ruling }
+import ./cases { Remedy, all_cases }
+import ./cast
+import ./guests { Guest }
+import ./resort { Resort }
 
 pub const budget = 2000
+pub const complaints_per_day = 5
 
-pub type Game { pub readonly ledger: Ledger, pub readonly waiting: Case, rng: random.Rng }
+pub type Scene = complaint(Guest) | closed
+
+pub type Game { pub readonly resort: Resort, pub readonly scene: Scene, rng: random.Rng }
 
 pub fn Game.new(seed: u32) -> Game {
-  var rng = random.new(seed)
-  waiting = all_cases[rng.below(all_cases.size)]
-  Game { ledger: Ledger.new(budget), waiting, rng }
+  var game = Game { resort: Resort.new(budget), scene: :closed, rng: random.new(seed) }
+  game.call_next_guest()
+  game
+}
+
+pub fn Game.settled_today(self) -> Size {
+  @resort.stays.count(stay => stay.arrived == @resort.today)
 }
 
 // Settles the complaint at the desk, unless the remedy costs more than is left.
 pub fn Game.offer(edit self, remedy: Remedy) {
-  if @ledger.grant(Ruling { case: @waiting, remedy }) {
-    @waiting = all_cases[@rng.below(all_cases.size)]
-  }
+  :complaint(guest) = @scene else return
+  if not @resort.settle(guest, remedy) { return }
+  if @settled_today() < complaints_per_day { @call_next_guest() } else { @end_day() }
+}
+
+fn Game.call_next_guest(edit self) {
+  case = all_cases[@rng.below(all_cases.size)]
+  @scene = :complaint(cast.new_guest(case, @resort.stays.map(stay => stay.guest), edit @rng))
+}
+
+fn Game.end_day(edit self) {
+  if @resort.start_next_day() { @call_next_guest() } else { @scene = :closed }
 }

@@ -1,7 +1,11 @@
 // The budget and the rulings that were paid from it. Only this module can spend money.
 import ./cases { Case, Remedy }
+import ./week { Day }
 
-pub data Ruling { case: Case, remedy: Remedy }
+// Guests are numbered from 0 as they arrive.
+pub type GuestId = Size
+
+pub data Ruling { guest: GuestId, case: Case, remedy: Remedy, day: Day }
 
 pub type Ledger {
   pub readonly budget: Size,

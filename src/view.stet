@@ -1,20 +1,29 @@
-// What the screen shows, and what each key does.
+// The frame around every scene, and the keys that always work.
 import extra/term_ui as ui
-import ./cases { Remedy }
+import extra/tui { Style }
+import ./desk_view
 import ./game { Game }
+import ./resort { Resort }
+import ./reviews
 
 pub fn show(edit game: Game) {
-  ui.panel("Front desk", height: :fill, () => {
-    case = game.waiting
-    ui.label("${game.ledger.funds.with_commas()} left")
-    ui.label("{case.inconvenience.title}, {case.nights} nights, {case.loyalty.title}")
+  status_bar(game.resort)
+  ui.column(height: :fill, () => match game.scene {
+    :complaint(guest) => desk_view.show(edit game, guest)
+    :closed => ui.text("The week is over.")
   })
-
-  for at, key in "12345".char_list() {
-    remedy = Remedy.all[at]
-    if ui.is_pressed(:char(key), help: remedy.title) { game.offer(remedy) }
-  }
 
   if ui.is_pressed(:char('q'), help: "quit") { ui.quit() }
   ui.key_help()
+}
+
+fn status_bar(resort: Resort) {
+  style = Style { reverse: true, bold: true }
+  rating = if reviews.rating(resort) is some(stars) { "{stars} ★" } else { "no reviews" }
+  ui.row(gap: 3, padding: (1, 0), style: style, () => {
+    ui.label("BUT YOU GAVE THEM ONE", style: style, width: :fill)
+    ui.label(resort.today.title, style: style)
+    ui.label("${resort.ledger.funds.with_commas()} left", style: style)
+    ui.label(rating, style: style)
+  })
 }

@@ -14,3 +14,10 @@ test "the screen shows the budget and the keys" {
 }
 
 test "a number pays for its remedy" { expect screen_after("23").contains("$1,915 left") }
+
+test "a complaint shows its three counts and the price list" {
+  screen = screen_after("")
+  for text in ["Inconvenience", "Length of stay", "Loyalty", "[3] Dinner      $60"] {
+    expect screen.contains(text)
+  }
+}

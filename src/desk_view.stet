@@ -1,0 +1,63 @@
+// A new complaint, and the remedies on offer.
+import extra/term_ui as ui
+import ./cases { Count, Remedy }
+import ./game { Game, complaints_per_day }
+import ./guests { Guest }
+import ./resort { Resort }
+import ./reviews
+import ./widgets { faint, meter, run, speech, star_run, strong }
+
+pub fn show(edit game: Game, guest: Guest) {
+  title = "Front desk: complaint {game.settled_today() + 1} of {complaints_per_day}"
+  ui.panel(title, gap: 1, padding: (1, 0), () => {
+    ui.column(() => {
+      ui.styled_text([run(guest.name, strong), run(" {guest.temper.description}.")])
+      ui.text("“{guest.complaint}”", style: speech)
+    })
+
+    ui.column(
+      () => for count in Count.all { ui.label(count.title.pad_end(16) + meter(guest.case, count)) }
+    )
+  })
+
+  ui.panel(
+    "Your offer",
+    padding: (1, 0),
+    () => for remedy in Remedy.all { offer_row(game.resort, guest, remedy) },
+  )
+  last_ruling(game.resort)
+
+  for remedy in Remedy.all {
+    if ui.is_pressed(:char(key_for(remedy))) { game.offer(remedy) }
+  }
+}
+
+table key_for(remedy: Remedy) -> Char {
+  :apology    => '1'
+  :breakfast  => '2'
+  :dinner     => '3'
+  :upgrade    => '4'
+  :free_night => '5'
+}
+
+fn offer_row(resort: Resort, guest: Guest, remedy: Remedy) {
+  key = "[{key_for(remedy)}] "
+  listing = remedy.title.pad_end(11) + "${remedy.price}".pad_start(4) + "  "
+  if not resort.ledger.can_afford(remedy) {
+    return ui.label("{key}{listing}over budget", style: faint)
+  }
+
+  ui.styled_text([run(key, strong), run(listing), star_run(guest.stars_for(remedy))])
+}
+
+fn last_ruling(resort: Resort) {
+  ruling = resort.ledger.rulings.last() else return
+  if ruling.day != resort.today { return }
+  ui.styled_text([
+    run(
+      "  {resort.guest(ruling.guest).name} accepts {ruling.remedy.phrase} and heads for the pool. ",
+      faint,
+    ),
+    star_run(reviews.stars(resort, ruling.guest)),
+  ])
+}
