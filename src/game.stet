@@ -3,12 +3,13 @@ import random
 import ./cases { Remedy, all_cases }
 import ./cast
 import ./guests { Guest }
+import ./pool { Chat }
 import ./resort { Resort }
 
 pub const budget = 2000
 pub const complaints_per_day = 5
 
-pub type Scene = complaint(Guest) | closed
+pub type Scene = complaint(Guest) | pool(List<Chat>) | closed
 
 pub type Game { pub readonly resort: Resort, pub readonly scene: Scene, rng: random.Rng }
 
@@ -26,7 +27,16 @@ pub fn Game.settled_today(self) -> Size {
 pub fn Game.offer(edit self, remedy: Remedy) {
   :complaint(guest) = @scene else return
   if not @resort.settle(guest, remedy) { return }
-  if @settled_today() < complaints_per_day { @call_next_guest() } else { @end_day() }
+  if @settled_today() < complaints_per_day {
+    @call_next_guest()
+  } else {
+    @scene = :pool(pool.mingle(edit @resort, edit @rng))
+  }
+}
+
+// Leaves a scene that has nothing to decide.
+pub fn Game.move_on(edit self) {
+  if @scene is :pool(_) { @end_day() }
 }
 
 fn Game.call_next_guest(edit self) {

@@ -2,8 +2,9 @@
 import ./cases { Case, Remedy }
 import ./week { Day }
 
-// Guests are numbered from 0 as they arrive.
+// Guests and rulings are numbered from 0, in order.
 pub type GuestId = Size
+pub type RulingId = Size
 
 pub data Ruling { guest: GuestId, case: Case, remedy: Remedy, day: Day }
 

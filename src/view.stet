@@ -3,6 +3,7 @@ import extra/term_ui as ui
 import extra/tui { Style }
 import ./desk_view
 import ./game { Game }
+import ./pool_view
 import ./resort { Resort }
 import ./reviews
 
@@ -10,6 +11,7 @@ pub fn show(edit game: Game) {
   status_bar(game.resort)
   ui.column(height: :fill, () => match game.scene {
     :complaint(guest) => desk_view.show(edit game, guest)
+    :pool(chats) => pool_view.show(edit game, chats)
     :closed => ui.text("The week is over.")
   })
 

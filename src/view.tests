@@ -21,3 +21,8 @@ test "a complaint shows its three counts and the price list" {
     expect screen.contains(text)
   }
 }
+
+test "the day's rulings are talked over at the pool" {
+  expect screen_after("11511").contains("A whole free night for")
+  expect screen_after("11111\r").contains("Tuesday")
+}

@@ -1,0 +1,37 @@
+import ./cases { Remedy }
+import ./fixtures { visitor }
+import ./guests { Guest }
+
+fn knows(resort: Resort, id: GuestId, ruling: Size) -> Bool {
+  resort.ruling(ruling).guest == id
+    or resort.tellings.any(told => told.listener == id and told.ruling == ruling)
+}
+
+test "a group's best story is its most generous one" {
+  var resort = Resort.new(500), rng = random.new(1)
+  for remedy in [Remedy.breakfast, :upgrade, :apology] {
+    expect resort.settle(visitor("Ann"), remedy)
+  }
+
+  expect mingle(edit resort, edit rng).map(chat => chat.best_story?.ruling) == [1]
+  expect mingle(edit resort, edit rng).all(chat => chat.best_story is none)
+}
+
+test "guests learn what their group knew, and nothing else" (arrivals: [Guest; 10], seed: u32) {
+  var resort = Resort.new(0), rng = random.new(seed)
+  for pair in arrivals.chunks(2) {
+    for guest in pair { expect resort.settle(guest, :apology) }
+    before = resort
+    chats = mingle(edit resort, edit rng)
+    expect chats.all(chat => 2 <= chat.guests.size <= 3)
+    for id in resort.guest_ids() {
+      expect chats.count(chat => chat.guests.has(id)) == if resort.is_staying(id) { 1 } else { 0 }
+      company: List<GuestId> = chats.first_where(chat => chat.guests.has(id))?.guests else [id]
+      for ruling in 0..resort.ledger.rulings.size {
+        expect knows(resort, id, ruling) == company.any(other => knows(before, other, ruling))
+      }
+    }
+
+    expect resort.start_next_day()
+  }
+}
