@@ -39,6 +39,25 @@ pub fn Case.level(self, count: Count) -> Int {
   }
 }
 
+// Whether this case is at least as strong on every count. Strength on one never makes up for
+// another.
+pub fn Case.is_at_least(self, other: Case) -> Bool {
+  claim result == every count: Count { @level(count) >= other.level(count) }
+
+  Int(@inconvenience) >= Int(other.inconvenience)
+    and @nights >= other.nights
+    and Int(@loyalty) >= Int(other.loyalty)
+}
+
+pub fn Case.is_weaker_on(self, count: Count, other: Case) -> Bool {
+  @level(count) < other.level(count)
+}
+
+// How many levels this case would have to gain, over all counts, to be as strong as the other.
+pub fn Case.shortfall(self, other: Case) -> Int {
+  Count.all.sum(count => max(other.level(count) - @level(count), 0))
+}
+
 pub fn Case.describe(self, count: Count) -> Text {
   match count {
     :inconvenience => @inconvenience.title

@@ -3,11 +3,12 @@ import ./cases { Case, Remedy }
 
 // A temper changes what a guest hopes for and how many people read their review. It's no part of
 // their case, which is the trap: whatever quiets a loud guest is owed to the quiet ones too.
-pub table Temper | description: Str                         | extra_hope: Int | weight: Int {
-  mild           | "hates to make a fuss"                   | -3              | 1
-  fair           | "only wants what's fair"                 | 0               | 1
-  pushy          | "would like your full name"              | 3               | 1
-  influencer     | "is filming this (review counts triple)" | 4               | 3
+// `nerve` is how many levels short of a precedent they can be and still try citing it.
+pub table Temper | description: Str                         | extra_hope: Int | weight: Int | nerve: Int {
+  mild           | "hates to make a fuss"                   | -3              | 1           | 0
+  fair           | "only wants what's fair"                 | 0               | 1           | 1
+  pushy          | "would like your full name"              | 3               | 1           | 2
+  influencer     | "is filming this (review counts triple)" | 4               | 3           | 1
 }
 
 pub data Guest { name: Text, complaint: Text, case: Case, temper: Temper }

@@ -1,6 +1,6 @@
 // All that has happened at the resort, and the rules for what may happen next. Nothing here is
 // random, and nothing is ever erased, so guests and rulings are known by their positions.
-import ./cases { Remedy }
+import ./cases { Count, Remedy }
 import ./guests { Guest }
 import ./ledger { GuestId, Ledger, Ruling, RulingId }
 import ./week { Day }
@@ -13,11 +13,23 @@ pub type TellingId = Size
 // ruling was their own.
 pub data Telling { ruling: RulingId, teller: GuestId, listener: GuestId, source: TellingId? }
 
+// The player gives in to a challenge, or says on which count the cited case was stronger.
+pub type Reply = concede | distinguish(Count)
+
+pub type Verdict =
+  | upheld  // The challenge succeeded, and the guest got the remedy that they cited.
+  | unpaid  // It succeeded, but the funds fell short and the guest walked out.
+  | dismissed
+
+// `had` is the best remedy that the guest had been given before.
+pub data Hearing { guest: GuestId, story: TellingId, had: Remedy, reply: Reply, verdict: Verdict }
+
 pub type Resort {
   pub readonly today: Day = :monday,
   pub readonly ledger: Ledger,
   pub readonly stays: List<Stay> = [],
   pub readonly tellings: List<Telling> = [],
+  pub readonly hearings: List<Hearing> = [],
 }
   // Every ruling is on the real case of a real guest.
   claim every ruling in @ledger.rulings {
@@ -39,6 +51,10 @@ pub type Resort {
         and @tellings[source].ruling == told.ruling
     }
   }
+  // A guest only ever cites a story that they were told.
+  claim every hearing in @hearings {
+    hearing.story < @tellings.size and @tellings[hearing.story].listener == hearing.guest
+  }
   // The budget is fixed, and no ruling is ever changed or withdrawn.
   claim every method {
     @ledger.budget == old @ledger.budget and extends(@ledger.rulings, old @ledger.rulings)
@@ -56,10 +72,17 @@ pub fn Resort.guest_ids(self) -> List<GuestId> { List.filled_by(@stays.size, id 
 
 pub fn Resort.ruling(self, id: RulingId) -> Ruling { @ledger.rulings[id] }
 
+// The ruling that a story is about.
+pub fn Resort.cited(self, story: TellingId) -> Ruling { @ruling(@tellings[story].ruling) }
+
 // A guest complains on their first day, and checks out on the morning after their last night.
 pub fn Resort.is_staying(self, id: GuestId) -> Bool {
   stay = @stays[id]
-  Int(@today) < Int(stay.arrived) + stay.guest.case.nights
+  Int(@today) < Int(stay.arrived) + stay.guest.case.nights and not @has_walked_out(id)
+}
+
+pub fn Resort.has_walked_out(self, id: GuestId) -> Bool {
+  @hearings.any(hearing => hearing.guest == id and hearing.verdict is :unpaid)
 }
 
 // The best remedy that a guest has been given.
@@ -100,6 +123,99 @@ pub fn Resort.route(self, id: TellingId) -> List<GuestId> {
   told = @tellings[id]
   earlier: List<GuestId> = if told.source is some(source) { @route(source) } else { [told.teller] }
   earlier + [told.listener]
+}
+
+// The rule in SPEC.md: the listener's case is at least as strong on every count, and all that they
+// have received is less.
+spec fn Resort.was_wronged(self, told: Telling) -> Bool {
+  cited = @ledger.rulings[told.ruling]
+  own = @stays[told.listener].guest.case
+  Int(own.inconvenience) >= Int(cited.case.inconvenience)
+    and own.nights >= cited.case.nights
+    and Int(own.loyalty) >= Int(cited.case.loyalty)
+    and every ruling in @ledger.rulings {
+      if ruling.guest == told.listener { ruling.remedy.price < cited.remedy.price }
+    }
+}
+
+fn Resort.is_envious(self, told: Telling) -> Bool {
+  coveted = @ruling(told.ruling).remedy
+  @ledger.rulings.all(
+    ruling => ruling.guest != told.listener or coveted.is_more_than(ruling.remedy)
+  )
+}
+
+fn Resort.would_win(self, told: Telling) -> Bool {
+  claim result == @was_wronged(told)
+
+  @guest(told.listener).case.is_at_least(@ruling(told.ruling).case) and @is_envious(told)
+}
+
+// A guest whose case is nearly as strong tries their luck, until they've lost once.
+fn Resort.would_bluff(self, told: Telling) -> Bool {
+  guest = @guest(told.listener)
+  guest.case.shortfall(@ruling(told.ruling).case) <= guest.temper.nerve
+    and @is_envious(told)
+    and not @hearings.any(
+      hearing => hearing.guest == told.listener and hearing.verdict is :dismissed
+    )
+}
+
+// The story that next brings a guest back to the desk. The dearest remedy goes first, so that a
+// guest doesn't collect each cheaper one on the way up to it.
+pub fn Resort.next_challenge(self) -> TellingId? {
+  // The desk isn't left in peace while anyone here knows that they were treated worse.
+  claim if result is none {
+    every told in @tellings { not (@is_staying(told.listener) and @was_wronged(told)) }
+  }
+
+  claim if result is some(story) {
+    story < @tellings.size and @is_staying(@tellings[story].listener)
+  }
+
+  var best: TellingId? = none
+  for story, told in @tellings {
+    if not @is_staying(told.listener) or not (@would_win(told) or @would_bluff(told)) { continue }
+    if best is some(other) and not @cited(story).remedy.is_more_than(@cited(other).remedy) {
+      continue
+    }
+
+    best = story
+  }
+
+  best
+}
+
+// Decides the challenge of the guest who heard this story. The reply is only recorded: it can spoil
+// a review, but the verdict depends on the facts alone.
+pub fn Resort.hear(edit self, story: TellingId, reply: Reply) -> Hearing {
+  require story < @tellings.size
+  claim (result.verdict is not :dismissed) == old @was_wronged(@tellings[story])
+  claim if result.verdict is :unpaid { @ledger.funds < old @cited(story).remedy.price }
+  claim if result.verdict is :upheld {
+    @ledger.funds == old @ledger.funds - old @cited(story).remedy.price
+  } else {
+    @ledger == old @ledger
+  }
+
+  // Nobody can collect twice on one story.
+  claim if result.verdict is :upheld { not @was_wronged(@tellings[story]) }
+
+  told = @tellings[story]
+  guest = told.listener
+  had = @received(guest)
+  award = Ruling { guest, case: @guest(guest).case, remedy: @cited(story).remedy, day: @today }
+  verdict: Verdict = if not @would_win(told) {
+    :dismissed
+  } else if @ledger.grant(award) {
+    :upheld
+  } else {
+    :unpaid
+  }
+
+  hearing = Hearing { guest, story, had, reply, verdict }
+  @hearings.push(hearing)
+  hearing
 }
 
 // Returns false if the week is over.

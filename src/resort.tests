@@ -1,5 +1,6 @@
 import ./cases { Case }
 import ./fixtures { middling, visitor }
+import ./guests { Temper }
 
 const ann = 0
 const bob = 1
@@ -36,4 +37,59 @@ test "a story outlives its guest's stay only if someone heard it" {
   expect resort.start_next_day() and resort.settle(visitor("Cat"), :apology)
   expect not resort.tell(ann, cat, 0) and not resort.tell(bob, ann, 1)
   expect resort.tell(bob, cat, 0)
+}
+
+test "a guest comes back only once the story has reached them" {
+  var resort = three_guests()
+  expect resort.next_challenge() is none
+  expect resort.tell(ann, bob, 0) and resort.next_challenge() == 0
+  expect resort.hear(0, :concede).verdict is :upheld
+  expect resort.received(bob) == :dinner and resort.received(cat) == :apology
+  expect resort.ledger.funds == 500 - 60 - 25 - 60
+  expect resort.next_challenge() is none
+}
+
+test "a guest cites the best that they've heard of" {
+  var resort = three_guests()
+  expect resort.tell(bob, cat, 1) and resort.tell(ann, cat, 0)
+  expect resort.next_challenge() == 1
+  expect resort.hear(1, :concede).verdict is :upheld and resort.next_challenge() is none
+}
+
+test "a challenge that's upheld is a precedent too" {
+  var resort = three_guests()
+  expect resort.tell(ann, bob, 0) and resort.hear(0, :concede).verdict is :upheld
+  expect resort.tell(bob, cat, 3) and resort.hear(1, :concede).verdict is :upheld
+}
+
+test "a winner who can't be paid walks out" {
+  var resort = three_guests(budget: 60 + 25 + 59)
+  expect resort.tell(ann, bob, 0) and resort.hear(0, :concede).verdict is :unpaid
+  expect resort.ledger.funds == 59 and resort.received(bob) == :breakfast
+  expect resort.next_challenge() is none and not resort.tell(bob, cat, 0)
+}
+
+test "a guest who's one night short loses, however strong otherwise, and tries only once" {
+  temper = each(Temper.all)
+  var resort = Resort.new(500)
+  expect resort.settle(visitor("Ann"), :dinner)
+  nearly = Case { inconvenience: :ruinous, nights: 2, loyalty: :platinum }
+  expect resort.settle(visitor("Bob", nearly, temper), :apology) and resort.tell(ann, bob, 0)
+  expect (resort.next_challenge() is none) == (temper is :mild)
+  expect resort.hear(0, :concede).verdict is :dismissed and resort.next_challenge() is none
+}
+
+test "the verdict follows the rule, whatever the reply" (
+  own: Case,
+  had: Remedy,
+  cited: Remedy,
+  reply: Reply,
+) {
+  var resort = Resort.new(600)
+  expect resort.settle(visitor("Ann"), cited) and resort.settle(visitor("Bob", own), had)
+  expect resort.tell(ann, bob, 0)
+  is_as_strong = (own.inconvenience is :serious | :dreadful | :ruinous)
+    and own.nights >= 3
+    and own.loyalty != :basic
+  expect (resort.hear(0, reply).verdict is :upheld) == (is_as_strong and had.price < cited.price)
 }
