@@ -4,12 +4,18 @@ import ./cases { Remedy, all_cases }
 import ./cast
 import ./guests { Guest }
 import ./pool { Chat }
-import ./resort { Resort }
+import ./resort { Hearing, Reply, Resort, TellingId }
 
 pub const budget = 2000
 pub const complaints_per_day = 5
 
-pub type Scene = complaint(Guest) | pool(List<Chat>) | closed
+// A day is a morning of complaints, an afternoon at the pool and an evening of challenges.
+pub type Scene =
+  | complaint(Guest)
+  | pool(List<Chat>)
+  | challenge(TellingId)
+  | verdict(Hearing)
+  | closed
 
 pub type Game { pub readonly resort: Resort, pub readonly scene: Scene, rng: random.Rng }
 
@@ -34,9 +40,20 @@ pub fn Game.offer(edit self, remedy: Remedy) {
   }
 }
 
+// Answers the challenge at the desk.
+pub fn Game.reply(edit self, reply: Reply) {
+  if @scene is :challenge(story) { @scene = :verdict(@resort.hear(story, reply)) }
+}
+
 // Leaves a scene that has nothing to decide.
 pub fn Game.move_on(edit self) {
-  if @scene is :pool(_) { @end_day() }
+  // Neither a day nor the week ends while a guest who's here knows that they were treated worse.
+  claim if @resort.today != old @resort.today or (@scene is :closed and old @scene is not :closed) {
+    (old @resort).is_at_peace()
+  }
+
+  if @scene is not :pool(_) | :verdict(_) { return }
+  if @resort.next_challenge() is some(story) { @scene = :challenge(story) } else { @end_day() }
 }
 
 fn Game.call_next_guest(edit self) {

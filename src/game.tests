@@ -1,3 +1,5 @@
+import ./cases { Case }
+
 test "a week has seven days of five complaints" {
   var game = Game.new(1)
   while game.scene is not :closed {
@@ -13,10 +15,75 @@ test "a guest who's offered more than is left stays at the desk" {
   var game = Game.new(1)
   while game.resort.ledger.can_afford(:free_night) {
     game.offer(:free_night)
+    game.reply(:concede)
     game.move_on()
   }
 
   before = game
   game.offer(:free_night)
   expect game.scene == before.scene and game.resort == before.resort
+}
+
+// This keeps its own account of a whole week, from what the scenes show and the words of SPEC.md.
+test "any week follows the spec" (seed: u32, offers: [Remedy; 35], reply: Reply) {
+  var game = Game.new(seed), spent = 0
+  var cases = List<Case>(), best_price = List<Int>(), last_day = List<Int>()
+  var known = List<Set<Int>>(), rulings = List<(Case, Int)>()
+  while game.scene is not :closed {
+    today = Int(game.resort.today)
+    match copy game.scene {
+      :complaint(guest) => {
+        wanted = offers[cases.size]
+        remedy: Remedy = if spent + wanted.price <= budget { wanted } else { :apology }
+        game.offer(remedy)
+        spent += remedy.price
+        cases.push(guest.case)
+        best_price.push(remedy.price)
+        last_day.push(today + guest.case.nights - 1)
+        known.push(Set.of([rulings.size]))
+        rulings.push((guest.case, remedy.price))
+      }
+      :pool(chats) => {
+        for chat in chats {
+          stories = chat.guests.flat_map(id => known[id].keys())
+          expect chat.guests.all(id => last_day[id] >= today)
+          for id in chat.guests { known[id].extend(stories) }
+        }
+
+        game.move_on()
+      }
+      :challenge(story) => {
+        told = game.resort.tellings[story]
+        id = told.listener
+        expect known[id].has(told.ruling) and last_day[id] >= today
+        (cited, price) = rulings[told.ruling]
+        wins = is_as_strong(cases[id], cited) and best_price[id] < price
+        game.reply(reply)
+        expect game.scene is :verdict(hearing) and (hearing.verdict is not :dismissed) == wins
+        if wins and spent + price <= budget {
+          spent += price
+          best_price[id] = price
+          known[id].add(rulings.size)
+          rulings.push((cases[id], price))
+        } else if wins {
+          last_day[id] = today - 1
+        }
+      }
+      :verdict(_) | :closed => game.move_on()
+    }
+
+    expect game.resort.ledger.funds == budget - spent
+    if Int(game.resort.today) == today and game.scene is not :closed { continue }
+    for id, case in cases {
+      is_wronged =
+        known[id].any(at => is_as_strong(case, rulings[at].0) and best_price[id] < rulings[at].1)
+      expect last_day[id] < today or not is_wronged
+    }
+  }
+}
+
+fn is_as_strong(own: Case, cited: Case) -> Bool {
+  Int(own.inconvenience) >= Int(cited.inconvenience)
+    and own.nights >= cited.nights
+    and Int(own.loyalty) >= Int(cited.loyalty)
 }

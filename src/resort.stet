@@ -138,6 +138,11 @@ spec fn Resort.was_wronged(self, told: Telling) -> Bool {
     }
 }
 
+// Nobody who's here knows that they were treated worse.
+pub spec fn Resort.is_at_peace(self) -> Bool {
+  every told in @tellings { not (@is_staying(told.listener) and @was_wronged(told)) }
+}
+
 fn Resort.is_envious(self, told: Telling) -> Bool {
   coveted = @ruling(told.ruling).remedy
   @ledger.rulings.all(
@@ -164,10 +169,7 @@ fn Resort.would_bluff(self, told: Telling) -> Bool {
 // The story that next brings a guest back to the desk. The dearest remedy goes first, so that a
 // guest doesn't collect each cheaper one on the way up to it.
 pub fn Resort.next_challenge(self) -> TellingId? {
-  // The desk isn't left in peace while anyone here knows that they were treated worse.
-  claim if result is none {
-    every told in @tellings { not (@is_staying(told.listener) and @was_wronged(told)) }
-  }
+  claim if result is none { @is_at_peace() }
 
   claim if result is some(story) {
     story < @tellings.size and @is_staying(@tellings[story].listener)

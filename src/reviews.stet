@@ -1,10 +1,29 @@
 // The score: what each guest would write if they left now, and the resort's rating.
 import ./guests { Stars }
 import ./ledger { GuestId }
-import ./resort { Resort }
+import ./resort { Hearing, Resort }
 
+// One star is the worst review, except from a guest who walked out.
 pub fn stars(resort: Resort, id: GuestId) -> Stars {
-  resort.guest(id).stars_for(resort.received(id))
+  if resort.has_walked_out(id) { return 0 }
+  hearings = resort.hearings.filter(hearing => hearing.guest == id)
+  lost = hearings.sum(hearing => stars_lost(resort, hearing))
+  max(resort.guest(id).stars_for(resort.received(id)) - lost, 1)
+}
+
+fn stars_lost(resort: Resort, hearing: Hearing) -> Size {
+  for_having_to_ask = if hearing.verdict is :upheld { 1 } else { 0 }
+  for_the_reply = if was_mishandled(resort, hearing) { 1 } else { 0 }
+  for_having_to_ask + for_the_reply
+}
+
+// Whether the player promised what wasn't owed, or gave an excuse that wasn't true.
+pub fn was_mishandled(resort: Resort, hearing: Hearing) -> Bool {
+  own = resort.guest(hearing.guest).case
+  match hearing.reply {
+    :concede => hearing.verdict is :dismissed
+    :distinguish(count) => not own.is_weaker_on(count, resort.cited(hearing.story).case)
+  }
 }
 
 // The weighted average of the reviews, to the nearest tenth of a star.

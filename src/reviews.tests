@@ -1,4 +1,6 @@
-import ./fixtures { visitor }
+import ./cases { Case }
+import ./fixtures { middling, visitor }
+import ./resort { Reply }
 
 test "an influencer's review counts three times" {
   var resort = Resort.new(500)
@@ -10,3 +12,28 @@ test "an influencer's review counts three times" {
 }
 
 expect "{Rating { tenths: 40 }}" == "4.0"
+
+// Bob had breakfast, hopes for dinner, and cites Ann's.
+fn stars_after(case: Case, reply: Reply, budget: Size = 500) -> Stars {
+  var resort = Resort.new(budget)
+  expect resort.settle(visitor("Ann"), :dinner) and resort.settle(visitor("Bob", case), :breakfast)
+  expect resort.tell(0, 1, 0) and stars(resort, 1) == 3
+  _ = resort.hear(0, reply)
+  stars(resort, 1)
+}
+
+test "having to ask costs a star, and so does a false excuse" {
+  expect stars_after(middling, :concede) == 4
+  expect stars_after(middling, :distinguish(:stay)) == 3
+}
+
+test "a bluff costs nothing if it's called on the right count" {
+  shorter = Case { ..middling, nights: 2 }
+  expect stars_after(shorter, :distinguish(:stay)) == 3
+  expect stars_after(shorter, :distinguish(:loyalty)) == 2
+  expect stars_after(shorter, :concede) == 2
+}
+
+test "a guest who walks out leaves no stars" {
+  expect stars_after(middling, :concede, budget: 85) == 0
+}

@@ -1,6 +1,7 @@
 // The frame around every scene, and the keys that always work.
 import extra/term_ui as ui
 import extra/tui { Style }
+import ./challenge_view
 import ./desk_view
 import ./game { Game }
 import ./pool_view
@@ -12,6 +13,8 @@ pub fn show(edit game: Game) {
   ui.column(height: :fill, () => match game.scene {
     :complaint(guest) => desk_view.show(edit game, guest)
     :pool(chats) => pool_view.show(edit game, chats)
+    :challenge(story) => challenge_view.show_challenge(edit game, story)
+    :verdict(hearing) => challenge_view.show_verdict(edit game, hearing)
     :closed => ui.text("The week is over.")
   })
 

@@ -26,3 +26,28 @@ test "the day's rulings are talked over at the pool" {
   expect screen_after("11511").contains("A whole free night for")
   expect screen_after("11111\r").contains("Tuesday")
 }
+
+// Returns keys that play an uneven week until the screen shows this text.
+fn keys_until(text: Str) -> Text {
+  var keys = ""
+  for key in "13121\rg\r".repeat(20).chars {
+    keys.push_char(key)
+    if screen_after(keys).contains(text) { return keys }
+  }
+
+  panic("the screen never showed {text}")
+}
+
+test "a challenger quotes the ruling, and says how they heard of it" {
+  keys = keys_until("is back")
+  expect screen_after(keys).contains("“But you gave ") and screen_after(keys).contains(" → ")
+  expect screen_after(keys + "1\r") == screen_after(keys)
+  for key in ["g", "i", "s", "l"] {
+    expect screen_after(keys + key).contains("The manager rules")
+  }
+}
+
+test "the manager explains each verdict" {
+  expect screen_after(keys_until("UPHELD.")).contains("shouldn't have had to ask")
+  expect screen_after(keys_until("DISMISSED.")).contains("take back your promise")
+}

@@ -1,0 +1,109 @@
+// A guest comes back quoting a ruling, the player replies, and the manager decides.
+import extra/term_ui as ui
+import extra/tui { Style }
+import ./cases { Case, Count, Remedy }
+import ./game { Game }
+import ./resort { Hearing, Resort, TellingId }
+import ./reviews
+import ./widgets { bad, good, meter, run, speech, star_run, strong }
+
+pub fn show_challenge(edit game: Game, story: TellingId) {
+  cited = game.resort.cited(story)
+  show_cases(game.resort, story, game.resort.received(game.resort.tellings[story].listener))
+  ui.panel("Your reply (the manager is listening)", padding: (1, 0), () => {
+    reply_row('g', "You're quite right. Have {cited.remedy.phrase}.", "  ${cited.remedy.price}")
+    for count in Count.all { reply_row(key_for(count), excuse(count)) }
+  })
+
+  if ui.is_pressed(:char('g')) { game.reply(:concede) }
+  for count in Count.all {
+    if ui.is_pressed(:char(key_for(count))) { game.reply(:distinguish(count)) }
+  }
+}
+
+pub fn show_verdict(edit game: Game, hearing: Hearing) {
+  show_cases(game.resort, hearing.story, hearing.had)
+  ui.panel("The manager rules", padding: (1, 0), () => {
+    style = if hearing.verdict is :dismissed { good } else { bad }
+    ui.text(decision(game.resort, hearing), style: Style { ..style, bold: true })
+    ui.text(aftermath(game.resort, hearing))
+    ui.styled_text([run("Their review now: "), star_run(reviews.stars(game.resort, hearing.guest))])
+  })
+
+  if ui.is_pressed(:enter, help: "next") { game.move_on() }
+}
+
+table key_for(count: Count) -> Char {
+  :inconvenience => 'i'
+  :stay          => 's'
+  :loyalty       => 'l'
+}
+
+table excuse(count: Count) -> Str {
+  :inconvenience => "Ah, but their inconvenience was worse."
+  :stay          => "Ah, but their stay is longer."
+  :loyalty       => "Ah, but their loyalty level is higher."
+}
+
+fn reply_row(key: Char, words: Str, price: Str = "") {
+  ui.styled_text([run("[{key}] ", strong), run("“{words}”{price}")])
+}
+
+fn show_cases(resort: Resort, story: TellingId, had: Remedy) {
+  guest = resort.guest(resort.tellings[story].listener)
+  cited = resort.cited(story)
+  rival = resort.guest(cited.guest)
+  route = resort.route(story).map(id => resort.guest(id).name).join(" → ")
+  ui.panel("{guest.name} is back", gap: 1, padding: (1, 0), border_style: bad, () => {
+    ui.column(() => {
+      ui.text(
+        "“But you gave {rival.name} {cited.remedy.phrase} on {cited.day.title}!”",
+        style: Style { ..speech, bold: true },
+      )
+      ui.text("“And for what? ‘{rival.complaint}’”", style: speech)
+      ui.text("“What about me? {guest.complaint}”", style: speech)
+    })
+
+    ui.column(() => {
+      comparison_row("", guest.name, rival.name, strong)
+      for count in Count.all {
+        comparison_row(count.title, meter(guest.case, count), meter(cited.case, count))
+      }
+
+      comparison_row("Was given", had.title, cited.remedy.title)
+    })
+
+    ui.text("Word got around: {route}")
+  })
+}
+
+fn comparison_row(title: Str, own: Str, cited: Str, style: Style = Style {}) {
+  ui.label(title.pad_end(16) + own.pad_end(21) + cited, style: style)
+}
+
+fn decision(resort: Resort, hearing: Hearing) -> Text {
+  guest = resort.guest(hearing.guest)
+  cited = resort.cited(hearing.story)
+  match hearing.verdict {
+    :upheld => "UPHELD. {guest.name} gets {cited.remedy.phrase}, for ${cited.remedy.price}."
+    :unpaid => "UPHELD, and you haven't got ${cited.remedy.price}."
+    :dismissed => "DISMISSED. The case is weaker on {weak_counts(guest.case, cited.case)}."
+  }
+}
+
+fn weak_counts(own: Case, cited: Case) -> Text {
+  weak = Count.all.filter(count => own.is_weaker_on(count, cited))
+  weak.map(count => count.title.lower_ascii()).join(" and ")
+}
+
+fn aftermath(resort: Resort, hearing: Hearing) -> Text {
+  match (hearing.verdict, reviews.was_mishandled(resort, hearing)) {
+    (:upheld, false) => "They shouldn't have had to ask, and they take off a star."
+    (:upheld, true) => "Your excuse wasn't true. That's a star off, and another for having to ask."
+    (:unpaid, _) => "They check out at once, with the robe."
+    (:dismissed, false) => "They can't argue with that. It was worth a try."
+    (:dismissed, true) if hearing.reply is :concede =>
+      "You have to take back your promise, and they take off a star."
+    (:dismissed, true) => "That isn't the excuse you gave, and they take off a star."
+  }
+}
