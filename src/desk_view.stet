@@ -1,11 +1,13 @@
 // A new complaint, and the remedies on offer.
 import extra/term_ui as ui
-import ./cases { Count, Remedy }
+import extra/tui { Run }
+import ./cases { Case, Count, Remedy }
 import ./game { Game, complaints_per_day }
 import ./guests { Guest }
+import ./policy
 import ./resort { Resort }
 import ./reviews
-import ./widgets { faint, meter, run, speech, star_run, strong }
+import ./widgets { bad, faint, gold, meter, run, speech, star_run, strong }
 
 pub fn show(edit game: Game, guest: Guest) {
   title = "Front desk: complaint {game.settled_today() + 1} of {complaints_per_day}"
@@ -20,8 +22,9 @@ pub fn show(edit game: Game, guest: Guest) {
     )
   })
 
+  ui.panel("Precedent", padding: (1, 0), () => show_advice(game.resort, guest.case))
   ui.panel(
-    "Your offer",
+    "Your offer, and their review",
     padding: (1, 0),
     () => for remedy in Remedy.all { offer_row(game.resort, guest, remedy) },
   )
@@ -47,7 +50,40 @@ fn offer_row(resort: Resort, guest: Guest, remedy: Remedy) {
     return ui.label("{key}{listing}over budget", style: faint)
   }
 
-  ui.styled_text([run(key, strong), run(listing), star_run(guest.stars_for(remedy))])
+  ui.styled_text([
+    run(key, strong),
+    run(listing),
+    star_run(guest.stars_for(remedy)),
+    risk(resort, guest.case, remedy),
+  ])
+}
+
+fn risk(resort: Resort, case: Case, remedy: Remedy) -> Run {
+  is_stingy = policy.owed(resort.ledger.rulings, case).is_more_than(remedy)
+  var warnings = List<Text>()
+  if is_stingy { warnings.push("below precedent") }
+  match resort.could_cite(case, remedy) {
+    [] => {}
+    [id] => warnings.push("{resort.guest(id).name} could cite this")
+    several => warnings.push("{several.size} guests could cite this")
+  }
+
+  run("  " + warnings.join("; "), if is_stingy { gold } else { bad })
+}
+
+fn show_advice(resort: Resort, case: Case) {
+  rulings = resort.ledger.rulings
+  ui.text(match policy.gap(rulings, case) {
+    ..=-1 => "Your rulings contradict each other here."
+    0 => "Your rulings leave just one consistent answer."
+    else => "Your rulings leave a gap here."
+  })
+
+  if policy.best_precedent(rulings, case) is some(ruling) and ruling.remedy is not :apology {
+    ui.text("{resort.guest(ruling.guest).name} got {ruling.remedy.phrase} with no better a case.")
+  } else {
+    ui.text("This guest has nothing to cite, yet.")
+  }
 }
 
 fn last_ruling(resort: Resort) {

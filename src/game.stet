@@ -1,8 +1,9 @@
 // The order of play. This module knows nothing about the screen.
 import random
-import ./cases { Remedy, all_cases }
+import ./cases { Case, Remedy, all_cases }
 import ./cast
 import ./guests { Guest }
+import ./policy
 import ./pool { Chat }
 import ./resort { Hearing, Reply, Resort, TellingId }
 
@@ -56,8 +57,17 @@ pub fn Game.move_on(edit self) {
   if @resort.next_challenge() is some(story) { @scene = :challenge(story) } else { @end_day() }
 }
 
+// Every second complaint of the day aims at a gap in the precedents. The rest are left to chance,
+// since a case in a gap can seldom cite anything.
+fn Game.possible_cases(self) -> List<Case> {
+  if @settled_today() % 2 == 0 { return all_cases }
+  gaps = policy.widest_gaps(@resort.ledger.rulings)
+  if gaps.is_empty() { all_cases } else { gaps }
+}
+
 fn Game.call_next_guest(edit self) {
-  case = all_cases[@rng.below(all_cases.size)]
+  cases = @possible_cases()
+  case = cases[@rng.below(cases.size)]
   @scene = :complaint(cast.new_guest(case, @resort.stays.map(stay => stay.guest), edit @rng))
 }
 

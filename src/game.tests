@@ -1,5 +1,3 @@
-import ./cases { Case }
-
 test "a week has seven days of five complaints" {
   var game = Game.new(1)
   while game.scene is not :closed {
@@ -22,6 +20,20 @@ test "a guest who's offered more than is left stays at the desk" {
   before = game
   game.offer(:free_night)
   expect game.scene == before.scene and game.resort == before.resort
+}
+
+test "the day's second and fourth complaints find the widest gap" (seed: u32, offers: [Remedy; 5]) {
+  var game = Game.new(seed)
+  for at, remedy in offers {
+    :complaint(guest) = game.scene else panic("the morning ended early")
+    rulings = game.resort.ledger.rulings
+    found = policy.gap(rulings, guest.case)
+    if at is 1 | 3 {
+      expect all_cases.all(case => policy.gap(rulings, case) <= max(found, 0))
+    }
+
+    game.offer(remedy)
+  }
 }
 
 // This keeps its own account of a whole week, from what the scenes show and the words of SPEC.md.

@@ -1,6 +1,6 @@
 // All that has happened at the resort, and the rules for what may happen next. Nothing here is
 // random, and nothing is ever erased, so guests and rulings are known by their positions.
-import ./cases { Count, Remedy }
+import ./cases { Case, Count, Remedy }
 import ./guests { Guest }
 import ./ledger { GuestId, Ledger, Ruling, RulingId }
 import ./week { Day }
@@ -89,6 +89,13 @@ pub fn Resort.has_walked_out(self, id: GuestId) -> Bool {
 pub fn Resort.received(self, id: GuestId) -> Remedy {
   best = @ledger.rulings.filter(ruling => ruling.guest == id).max_by(ruling => Int(ruling.remedy))
   best?.remedy else panic("every guest has had a ruling")
+}
+
+// The guests here who could cite this ruling, if it were made and they heard of it.
+pub fn Resort.could_cite(self, case: Case, remedy: Remedy) -> List<GuestId> {
+  @guest_ids().filter(id => {
+    @is_staying(id) and @guest(id).case.is_at_least(case) and remedy.is_more_than(@received(id))
+  })
 }
 
 // Rules on a new guest's complaint. Returns false if the funds don't cover the remedy.

@@ -93,3 +93,11 @@ test "the verdict follows the rule, whatever the reply" (
     and own.loyalty != :basic
   expect (resort.hear(0, reply).verdict is :upheld) == (is_as_strong and had.price < cited.price)
 }
+
+test "an offer could be cited by those who are here, as strong and worse off" {
+  var resort = three_guests()
+  expect resort.could_cite(middling, :dinner) == [bob, cat]
+  expect resort.could_cite(Case { ..middling, nights: 4 }, :dinner).is_empty()
+  for _ in 0..middling.nights { expect resort.start_next_day() }
+  expect resort.could_cite(middling, :dinner).is_empty()
+}

@@ -51,3 +51,9 @@ test "the manager explains each verdict" {
   expect screen_after(keys_until("UPHELD.")).contains("shouldn't have had to ask")
   expect screen_after(keys_until("DISMISSED.")).contains("take back your promise")
 }
+
+test "the desk warns of gaps, and of offers that could be challenged" {
+  expect screen_after("").contains("Your rulings leave a gap here.")
+  expect screen_after(keys_until("below precedent")).contains("with no better a case")
+  expect screen_after(keys_until("could cite this")).contains("Front desk")
+}

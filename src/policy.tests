@@ -1,0 +1,34 @@
+import ./fixtures { middling, strongest, weakest }
+
+fn rulings_of(grants: [(Case, Remedy)]) -> List<Ruling> {
+  List.filled_by(grants.size, guest => Ruling {
+    guest,
+    case: grants[guest].0,
+    remedy: grants[guest].1,
+    day: :monday,
+  })
+}
+
+test "a ruling binds stronger cases, and caps weaker ones" {
+  rulings = rulings_of([(middling, :dinner)])
+  expect owed(rulings, strongest) == :dinner and ceiling(rulings, strongest) == :free_night
+  expect owed(rulings, weakest) == :apology and ceiling(rulings, weakest) == :dinner
+  expect gap(rulings, middling) == 0
+}
+
+test "the widest gaps are the cases that no ruling can be compared with" (case: Case) {
+  expect widest_gaps([]).has(case)
+  is_comparable = case.is_at_least(middling) or middling.is_at_least(case)
+  expect widest_gaps(rulings_of([(middling, :dinner)])).has(case) == not is_comparable
+}
+
+test "the same remedy at both extremes leaves no gap, and nor does a contradiction" {
+  expect widest_gaps(rulings_of([(weakest, :dinner), (strongest, :dinner)])).is_empty()
+  expect widest_gaps(rulings_of([(weakest, :dinner), (strongest, :apology)])).is_empty()
+}
+
+test "a ruling that was overturned no longer caps anything" {
+  rulings = rulings_of([(weakest, :dinner), (strongest, :apology)])
+  expect gap(rulings, middling) == -2
+  expect gap(rulings + [Ruling { ..rulings[1], remedy: :dinner }], middling) == 0
+}
