@@ -1,12 +1,13 @@
 // but-you-gave-them-one [--seed N]
 //
-// Runs the game on the terminal.
+// Runs the game on the terminal, and then prints the policy.
 import cli
 import io
 import screen_io { ScreenIo }
 import terminal
 import extra/term_ui as ui
 import ./game { Game }
+import ./memo
 import ./view
 
 // A guest services game in which every favor becomes a precedent.
@@ -37,13 +38,17 @@ fn run_on_screen(edit game: Game) -> ui.Ending {
 
 fn main() -> u8 {
   options = cli.read<Options>("but-you-gave-them-one") catch e { return cli.report(e) }
-  var game = Game.new(options.seed else u32(Random.below(fresh_seeds)))
+  seed = options.seed else u32(Random.below(fresh_seeds))
+  var game = Game.new(seed)
   ending = run_on_screen(edit game) catch e {
     return io.report(1, "but-you-gave-them-one: can't use the terminal: {e}")
   }
 
   match ending {
-    :quit => 0
+    :quit => {
+      Console.print("{memo.text(game.resort)}\n\nTo try this week again, pass --seed {seed}.")
+      0
+    }
     :interrupted => 130  // as a shell reports Ctrl-C
   }
 }

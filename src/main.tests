@@ -10,13 +10,14 @@ with Env = FakeEnv.new(),
   Stdout, Console = FakeStdout.new(),
   Terminal = FakeTerminal.new()
 
-test "q quits, and the terminal is put back" {
+test "q quits, puts the terminal back and prints the policy" {
   // If the q were lost, the program would rightly keep running.
   run_as_written()
   Stdin.after(1s, "2")
   Stdin.after(2s, "q")
   expect main() == 0 and Terminal.mode is :normal
   expect Stdout.out.contains("Front desk")
+  expect Stdout.out.contains("§1  Breakfast for ")
 }
 
 test "Ctrl-C isn't a success" {

@@ -41,3 +41,47 @@ pub fn widest_gaps(rulings: [Ruling]) -> List<Case> {
   widest = all_cases.map(case => gap(rulings, case)).max() else panic("there are cases")
   if widest <= 0 { [] } else { all_cases.filter(case => gap(rulings, case) == widest) }
 }
+
+// Whether `broad` already promises all that `narrow` does.
+fn covers(broad: Ruling, narrow: Ruling) -> Bool {
+  narrow.case.is_at_least(broad.case) and not narrow.remedy.is_more_than(broad.remedy)
+}
+
+// The rulings that make up the policy, without those that follow from another.
+pub fn clauses(rulings: [Ruling]) -> List<Ruling> {
+  claim every clause in result { rulings.has(clause) }
+  claim every ruling in rulings {
+    any clause in result { covers(clause, ruling) }
+  }
+
+  claim every a in result {
+    every b in result {
+      if covers(a, b) { a == b }
+    }
+  }
+
+  var kept = List<Ruling>()
+  for at, ruling in rulings {
+    invariant every clause in kept { rulings.has(clause) }
+    invariant every done in rulings[..at] {
+      any clause in kept { covers(clause, done) }
+    }
+
+    invariant every a in kept {
+      every b in kept {
+        if covers(a, b) { a == b }
+      }
+    }
+
+    if kept.any(clause => covers(clause, ruling)) { continue }
+    kept.retain(clause => not covers(ruling, clause))
+    kept.push(ruling)
+  }
+
+  kept
+}
+
+// No guest is promised more or less by the clauses than by the rulings themselves.
+pub proof fn clauses_are_faithful(rulings: [Ruling], case: Case) {
+  claim owed(clauses(rulings), case) == owed(rulings, case)
+}

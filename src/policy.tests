@@ -32,3 +32,14 @@ test "a ruling that was overturned no longer caps anything" {
   expect gap(rulings, middling) == -2
   expect gap(rulings + [Ruling { ..rulings[1], remedy: :dinner }], middling) == 0
 }
+
+test "a clause is credited to the first ruling that made it, until a broader one replaces it" {
+  rulings = rulings_of([
+    (middling, :dinner),
+    (middling, :dinner),
+    (strongest, :upgrade),
+    (weakest, :dinner),
+  ])
+  expect clauses(rulings[..3]).map(clause => clause.guest) == [0, 2]
+  expect clauses(rulings).map(clause => clause.guest) == [2, 3]
+}

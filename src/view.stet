@@ -4,6 +4,7 @@ import extra/tui { Style }
 import ./challenge_view
 import ./desk_view
 import ./game { Game }
+import ./memo_view
 import ./pool_view
 import ./resort { Resort }
 import ./reviews
@@ -15,7 +16,7 @@ pub fn show(edit game: Game) {
     :pool(chats) => pool_view.show(edit game, chats)
     :challenge(story) => challenge_view.show_challenge(edit game, story)
     :verdict(hearing) => challenge_view.show_verdict(edit game, hearing)
-    :closed => ui.text("The week is over.")
+    :closed => memo_view.show(game.resort)
   })
 
   if ui.is_pressed(:char('q'), help: "quit") { ui.quit() }

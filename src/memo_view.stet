@@ -1,0 +1,31 @@
+// The memo on the screen, with its chart in color.
+import extra/term_ui as ui
+import extra/tui { Color, Style }
+import ./memo
+import ./resort { Resort }
+import ./widgets { run }
+
+pub fn show(resort: Resort) {
+  ui.scroll("memo", () => ui.column(padding: (1, 0), () => {
+    for line in memo.lines(resort) { show_line(line) }
+  }))
+}
+
+fn show_line(line: memo.Line) {
+  match line {
+    :heading(words) => ui.label(words, style: Style { color: :cyan, bold: true })
+    :plain(words) => ui.label(words)
+    :chart_row(label, cells) => {
+      runs = cells.char_list().map(cell => run("{cell}", Style { color: color_of(cell) }))
+      ui.styled_text([run(label)] + runs, wraps: false)
+    }
+  }
+}
+
+table color_of(symbol: Char) -> Color {
+  'B'  => :green
+  'D'  => :yellow
+  'U'  => :magenta
+  'F'  => :red
+  else => :usual
+}
