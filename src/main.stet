@@ -6,9 +6,8 @@ import io
 import screen_io { ScreenIo }
 import terminal
 import extra/term_ui as ui
-import ./game { Game }
 import ./memo
-import ./view
+import ./view { App }
 
 // A guest services game in which every favor becomes a precedent.
 data Options {
@@ -24,9 +23,9 @@ const fresh_seeds = 1_000_000
 const time_to_stop = 5s
 
 // Takes over the terminal, runs the view until it ends, and then puts the terminal back.
-fn run_on_screen(edit game: Game) -> ui.Ending {
+fn run_on_screen(edit app: App) -> ui.Ending {
   (ending, received) = terminal.full_screen(time_to_stop, screen => with ScreenIo = screen.io() {
-    ui.run(edit game, (edit draft, edit provider) => with ui.View = edit provider {
+    ui.run(edit app, (edit draft, edit provider) => with ui.View = edit provider {
       view.show(edit draft)
     })
   })
@@ -39,14 +38,14 @@ fn run_on_screen(edit game: Game) -> ui.Ending {
 fn main() -> u8 {
   options = cli.read<Options>("but-you-gave-them-one") catch e { return cli.report(e) }
   seed = options.seed else u32(Random.below(fresh_seeds))
-  var game = Game.new(seed)
-  ending = run_on_screen(edit game) catch e {
+  var app = App.new(seed)
+  ending = run_on_screen(edit app) catch e {
     return io.report(1, "but-you-gave-them-one: can't use the terminal: {e}")
   }
 
   match ending {
     :quit => {
-      Console.print("{memo.text(game.resort)}\n\nTo try this week again, pass --seed {seed}.")
+      Console.print("{memo.text(app.game.resort)}\n\nTo try this week again, pass --seed {seed}.")
       0
     }
     :interrupted => 130  // as a shell reports Ctrl-C

@@ -10,11 +10,11 @@ with Env = FakeEnv.new(),
   Stdout, Console = FakeStdout.new(),
   Terminal = FakeTerminal.new()
 
-test "q quits, puts the terminal back and prints the policy" {
+test "resigning puts the terminal back and prints the policy" {
   // If the q were lost, the program would rightly keep running.
   run_as_written()
-  Stdin.after(1s, "2")
-  Stdin.after(2s, "q")
+  Stdin.after(1s, "\r2")
+  Stdin.after(2s, "qy")
   expect main() == 0 and Terminal.mode is :normal
   expect Stdout.out.contains("Front desk")
   expect Stdout.out.contains("§1  Breakfast for ")

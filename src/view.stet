@@ -8,19 +8,66 @@ import ./memo_view
 import ./pool_view
 import ./resort { Resort }
 import ./reviews
+import ./rules_view
 
-pub fn show(edit game: Game) {
-  status_bar(game.resort)
-  ui.column(height: :fill, () => match game.scene {
-    :complaint(guest) => desk_view.show(edit game, guest)
-    :pool(chats) => pool_view.show(edit game, chats)
-    :challenge(story) => challenge_view.show_challenge(edit game, story)
-    :verdict(hearing) => challenge_view.show_verdict(edit game, hearing)
-    :closed => memo_view.show(game.resort)
-  })
+type Page = rules | scene | draft_policy
 
-  if ui.is_pressed(:char('q'), help: "quit") { ui.quit() }
+pub type App { pub readonly game: Game, page: Page = :rules, is_resigning: Bool = false }
+
+pub fn App.new(seed: u32) -> App { App { game: Game.new(seed) } }
+
+pub fn show(edit app: App) {
+  status_bar(app.game.resort)
+  match app.page {
+    :rules => ui.scroll("rules", () => rules_view.show())
+    :scene => show_scene(edit app.game)
+    :draft_policy => memo_view.show(app.game.resort)
+  }
+
+  page_keys(edit app)
   ui.key_help()
+  if app.is_resigning { confirm_resignation(edit app) }
+}
+
+// The desk's scenes scroll only on a terminal that's smaller than 80 by 24. Each is named for its
+// turn, so that the next starts at the top.
+fn show_scene(edit game: Game) {
+  turn = "turn {game.resort.stays.size + game.resort.hearings.size}"
+  match copy game.scene {
+    :complaint(guest) => ui.scroll(turn, () => desk_view.show(edit game, guest))
+    :pool(chats) => pool_view.show(edit game, chats)
+    :challenge(story) => ui.scroll(turn, () => challenge_view.show_challenge(edit game, story))
+    :verdict(hearing) => ui.scroll(turn, () => challenge_view.show_verdict(edit game, hearing))
+    :closed => memo_view.show(game.resort)
+  }
+}
+
+fn page_keys(edit app: App) {
+  if app.game.scene is :closed {
+    if ui.is_pressed(:char('q'), help: "print it and quit") { ui.quit() }
+    return
+  }
+
+  if app.page is :scene {
+    if ui.is_pressed(:char('p'), help: "policy so far") { app.page = :draft_policy }
+    if ui.is_pressed(:char('?'), help: "rules") { app.page = :rules }
+  } else if ui.is_pressed(:enter, help: "get to work") or ui.is_pressed(:escape) {
+    app.page = :scene
+  }
+
+  if ui.is_pressed(:char('q'), help: "resign") { app.is_resigning = true }
+}
+
+// The q key is next to 1 and 2, and a slip shouldn't end the week.
+fn confirm_resignation(edit app: App) {
+  ui.dialog("resign", "Hand in your name tag?", () => {
+    if ui.is_pressed(:char('y'), help: "resign and print the policy") { ui.quit() }
+    if ui.is_pressed(:char('n'), help: "stay") or ui.is_pressed(:escape) {
+      app.is_resigning = false
+    }
+
+    ui.key_help()
+  })
 }
 
 fn status_bar(resort: Resort) {

@@ -1,16 +1,19 @@
 // A Session runs the view with no terminal.
 
-// Returns the text on the screen after these keys are typed.
-fn screen_after(keys: Str) -> Text {
-  var game = Game.new(1), session = ui.Session.new((80, 24))
+fn press(edit session: ui.Session, edit app: App, keys: Str) -> Text {
   session.send_keys(keys)
-  frame = session.render((edit provider) => with ui.View = edit provider { show(edit game) })
-  frame.text()
+  session.render((edit provider) => with ui.View = edit provider { show(edit app) }).text()
+}
+
+// Returns the text on the screen after the rules are put away and these keys are typed.
+fn screen_after(keys: Str) -> Text {
+  var app = App.new(1), session = ui.Session.new((80, 24))
+  press(edit session, edit app, "\r{keys}")
 }
 
 test "the screen shows the budget and the keys" {
   expect screen_after("").contains("$2,000 left")
-  expect screen_after("").contains("quit")
+  expect screen_after("").contains("resign")
 }
 
 test "a number pays for its remedy" { expect screen_after("23").contains("$1,915 left") }
@@ -29,10 +32,11 @@ test "the day's rulings are talked over at the pool" {
 
 // Returns keys that play an uneven week until the screen shows this text.
 fn keys_until(text: Str) -> Text {
-  var keys = ""
+  var app = App.new(1), session = ui.Session.new((80, 24)), keys = ""
+  _ = press(edit session, edit app, "\r")
   for key in "13121\rg\r".repeat(20).chars {
     keys.push_char(key)
-    if screen_after(keys).contains(text) { return keys }
+    if press(edit session, edit app, "{key}").contains(text) { return keys }
   }
 
   panic("the screen never showed {text}")
@@ -56,4 +60,33 @@ test "the desk warns of gaps, and of offers that could be challenged" {
   expect screen_after("").contains("Your rulings leave a gap here.")
   expect screen_after(keys_until("below precedent")).contains("with no better a case")
   expect screen_after(keys_until("could cite this")).contains("Front desk")
+}
+
+test "the rules and the policy so far can be read without making a ruling" {
+  expect screen_after("?").contains("Welcome to the front desk")
+  expect screen_after("3p").contains("§1  Dinner for ")
+  expect screen_after("3p5\r?5\r") == screen_after("3")
+}
+
+test "resigning has to be confirmed" {
+  var app = App.new(1), session = ui.Session.new((80, 24))
+  expect press(edit session, edit app, "\rq5n") == screen_after("") and not session.has_quit()
+  _ = press(edit session, edit app, "qy")
+  expect session.has_quit()
+}
+
+test "a short terminal scrolls to the offers" {
+  var app = App.new(1), session = ui.Session.new((50, 12))
+  expect not press(edit session, edit app, "\r").contains("Free night")
+  expect press(edit session, edit app, "\x1b[B".repeat(20)).contains("Free night")
+}
+
+test "any keys work on a screen of any size" (columns: u8, rows: u8, seed: u32, choices: List<u8>) {
+  var app = App.new(seed), session = ui.Session.new((Int(columns), Int(rows)))
+  _ = press(edit session, edit app, "\r")
+  for choice in choices {
+    events = session.active_events()
+    session.send_event(events[choice % events.size])
+    _ = press(edit session, edit app, "")
+  }
 }
