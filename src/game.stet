@@ -7,7 +7,9 @@ import ./policy
 import ./pool { Chat }
 import ./resort { Hearing, Reply, Resort, TellingId }
 
-pub const budget = 2000
+// With much less, dinner for everyone is as good as any plan. With much more, nobody need be
+// refused.
+pub const budget = 2500
 pub const complaints_per_day = 5
 
 // A day is a morning of complaints, an afternoon at the pool and an evening of challenges.

@@ -59,9 +59,9 @@ fn summary(resort: Resort) -> List<Line> {
 }
 
 table fate(tenths: Int) -> Str {
-  42..    => "Head office is adopting your policy worldwide."
-  38..=41 => "You're promoted to a desk with a chair."
-  33..=37 => "You may keep your job, and your name tag."
+  45..    => "Head office is adopting your policy worldwide."
+  40..=44 => "You're promoted to a desk with a chair."
+  33..=39 => "You may keep your job, and your name tag."
   25..=32 => "You've been moved to towels."
   else    => "You're fired. You receive an apology."
 }

@@ -12,11 +12,11 @@ fn screen_after(keys: Str) -> Text {
 }
 
 test "the screen shows the budget and the keys" {
-  expect screen_after("").contains("$2,000 left")
+  expect screen_after("").contains("$2,500 left")
   expect screen_after("").contains("resign")
 }
 
-test "a number pays for its remedy" { expect screen_after("23").contains("$1,915 left") }
+test "a number pays for its remedy" { expect screen_after("23").contains("$2,415 left") }
 
 test "a complaint shows its three counts and the price list" {
   screen = screen_after("")

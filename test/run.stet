@@ -29,9 +29,9 @@ fn main() {
   :started(child) = exec.start(program, options) else panic("it didn't start")
   terminal = Exec.stream(child, :input) else panic("it has no terminal")
   var screen = tui.Pane.new(80, 24, 0)
-  wait_for(terminal, edit screen, "$2,000 left")
+  wait_for(terminal, edit screen, "$2,500 left")
   terminal.add("\r2".bytes)
-  wait_for(terminal, edit screen, "$1,975 left")
+  wait_for(terminal, edit screen, "$2,475 left")
   terminal.add("qy".bytes)
 
   // Read to the end, since it can't end while the terminal's buffer is full.
