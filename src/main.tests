@@ -37,3 +37,19 @@ test "it says so if there's no terminal" {
   Terminal.attached = false
   expect main() == 1 and Log.lines.any(line => line.contains("can't use the terminal"))
 }
+
+test "--seed chooses the week" {
+  run_as_written()
+  Env.arguments = ["--seed", "4294967295"]
+  Stdin.after(1s, "\r5qy")
+  expect main() == 0
+  var same_week = copy App.new(4294967295).game
+  same_week.offer(:free_night)
+  expect Stdout.out.contains(memo.text(same_week.resort))
+  expect Stdout.out.contains("pass --seed 4294967295.")
+}
+
+test "a bad seed is refused" {
+  Env.arguments = ["--seed", each("-1", "4294967296", "pool")]
+  expect main() == 2
+}

@@ -3,12 +3,14 @@ import extra/term_ui as ui
 import extra/tui { Color, Style }
 import ./memo
 import ./resort { Resort }
-import ./widgets { run }
+import ./widgets { faint, run }
 
 pub fn show(resort: Resort) {
   ui.scroll("memo", () => ui.column(padding: (1, 0), () => {
     for line in memo.lines(resort) { show_line(line) }
   }))
+
+  ui.label("↑ ↓ scroll ", style: faint, align: :right)
 }
 
 fn show_line(line: memo.Line) {

@@ -90,3 +90,12 @@ test "any keys work on a screen of any size" (columns: u8, rows: u8, seed: u32, 
     _ = press(edit session, edit app, "")
   }
 }
+
+test "the week ends on the policy, which scrolls" {
+  week = "11111\r".repeat(7)
+  expect screen_after(week).contains("You're fired. You receive an apology.")
+  expect screen_after(week).contains("↑ ↓ scroll")
+  uneven = "g\r231".repeat(100)
+  expect not screen_after(uneven).contains("NOT TO BE MENTIONED")
+  expect screen_after(uneven + "\x1b[F").contains(", is owed ")
+}

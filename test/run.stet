@@ -1,6 +1,4 @@
-// Types into the built program, PROGRAM, on a terminal of its own, and checks what it draws.
-//
-// Keep this to starting, a key or two and quitting. Test whole screens with a ui.Session.
+// Plays a whole week in the built program, PROGRAM, on a terminal of its own.
 import exec
 import net
 import settings
@@ -25,14 +23,18 @@ fn main() {
     input_permit: exec.any_input(),
   }
 
-  // To pass arguments, write "{program} ARG" in place of `program`.
   :started(child) = exec.start(program, options) else panic("it didn't start")
   terminal = Exec.stream(child, :input) else panic("it has no terminal")
   var screen = tui.Pane.new(80, 24, 0)
-  wait_for(terminal, edit screen, "$2,500 left")
+  wait_for(terminal, edit screen, "Welcome to the front desk")
   terminal.add("\r2".bytes)
   wait_for(terminal, edit screen, "$2,475 left")
-  terminal.add("qy".bytes)
+
+  // Each scene ignores the others' keys, so every round of these gets the week further on.
+  terminal.add("g\r231".repeat(250).bytes)
+  wait_for(terminal, edit screen, "on 35 guests")
+  terminal.add("q".bytes)
+  wait_for(terminal, edit screen, "To try this week again, pass --seed ")
 
   // Read to the end, since it can't end while the terminal's buffer is full.
   while tasks.limit_waits(10s, () => terminal.next()) is not none {}
