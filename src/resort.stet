@@ -102,6 +102,14 @@ pub fn Resort.could_cite(self, case: Case, remedy: Remedy) -> List<GuestId> {
 pub fn Resort.settle(edit self, guest: Guest, remedy: Remedy) -> Bool {
   claim result == (remedy.price <= old @ledger.funds)
   claim @ledger.funds == old @ledger.funds - if result { remedy.price } else { 0 }
+  claim if result {
+    @stays == old @stays + [Stay { guest, arrived: @today }]
+      and @ledger.rulings
+        == old @ledger.rulings
+          + [Ruling { guest: old @stays.size, case: guest.case, remedy, day: @today }]
+  } else {
+    self == old self
+  }
 
   is_paid = @ledger.grant(Ruling { guest: @stays.size, case: guest.case, remedy, day: @today })
   if is_paid { @stays.push(Stay { guest, arrived: @today }) }
@@ -177,7 +185,6 @@ fn Resort.would_bluff(self, told: Telling) -> Bool {
 // guest doesn't collect each cheaper one on the way up to it.
 pub fn Resort.next_challenge(self) -> TellingId? {
   claim if result is none { @is_at_peace() }
-
   claim if result is some(story) {
     story < @tellings.size and @is_staying(@tellings[story].listener)
   }
@@ -205,6 +212,14 @@ pub fn Resort.hear(edit self, story: TellingId, reply: Reply) -> Hearing {
     @ledger.funds == old @ledger.funds - old @cited(story).remedy.price
   } else {
     @ledger == old @ledger
+  }
+
+  // The winner gets the very remedy that they cited.
+  claim if result.verdict is :upheld {
+    @ledger.rulings.size == old @ledger.rulings.size + 1
+      and @ledger.rulings.last() is some(latest)
+      and latest.guest == @tellings[story].listener
+      and latest.remedy == @ledger.rulings[@tellings[story].ruling].remedy
   }
 
   // Nobody can collect twice on one story.
