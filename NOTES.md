@@ -13,5 +13,22 @@
 2. I never spend more than my budget.
 3. A guest only quotes a ruling that I really made, and that reached them through other guests.
 4. I only lose a challenge to a guest whose case is at least as strong on every count, and who got less.
-5. A guest who hears that a case no stronger than theirs got more does come back.
+5. A guest who's still here and hears that a case no stronger than theirs got more does come back.
 6. The printed policy says just what my rulings commit me to: no more, and no less.
+
+## Other rules
+- A guest complains on the first day of their stay. They're at the pool, and can come back to the
+  desk, on as many days as they have nights.
+- At the pool, guests fall into random groups of two or three, and share every ruling that they know of.
+- A guest cites the dearest remedy that they can. A challenge that's paid is a new ruling, and can be cited too.
+- A guest whose case is one level short in all (two, if they're pushy) bluffs, until they've lost once.
+  Mild guests never bluff.
+- The player's reply never changes a verdict, so giving in to a bluff pays nothing.
+- A guest gives 5 stars for the remedy that they hoped for or better, and 3, 2 or 1 as it falls short.
+  Their hope depends on their case and their temper. An influencer's review counts three times.
+- A guest takes off a star for each challenge that they win, and one for each wrong reply, but never
+  goes below 1 unless they walk out.
+- A case's gap is the number of steps from the least that it's owed to the most that it can get without
+  doing better than a guest whose case was as strong. Once no case has a gap, all complaints are random.
+- Where rulings contradict each other, the policy follows the more generous, and lists who got less.
+- Running out of money doesn't end the week. Ctrl-C ends it at once, and prints no policy.
