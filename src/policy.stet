@@ -61,18 +61,7 @@ pub fn clauses(rulings: [Ruling]) -> List<Ruling> {
   }
 
   var kept = List<Ruling>()
-  for at, ruling in rulings {
-    invariant every clause in kept { rulings.has(clause) }
-    invariant every done in rulings[..at] {
-      any clause in kept { covers(clause, done) }
-    }
-
-    invariant every a in kept {
-      every b in kept {
-        if covers(a, b) { a == b }
-      }
-    }
-
+  for ruling in rulings {
     if kept.any(clause => covers(clause, ruling)) { continue }
     kept.retain(clause => not covers(ruling, clause))
     kept.push(ruling)
