@@ -55,13 +55,27 @@ pub type Resort {
   claim every hearing in @hearings {
     hearing.story < @tellings.size and @tellings[hearing.story].listener == hearing.guest
   }
+  // Nobody is on the books before they arrive.
+  claim every stay in @stays { Int(stay.arrived) <= Int(@today) }
+  // A guest only walks out over a remedy that the desk can't pay for.
+  claim every hearing in @hearings {
+    if hearing.verdict is :unpaid {
+      @ledger.funds < @ledger.rulings[@tellings[hearing.story].ruling].remedy.price
+    }
+  }
   // The budget is fixed, and no ruling is ever changed or withdrawn.
   claim every method {
     @ledger.budget == old @ledger.budget and extends(@ledger.rulings, old @ledger.rulings)
   }
+  // No stay is shortened, no verdict is undone, and no day is skipped or lived twice.
+  claim every method {
+    extends(@stays, old @stays)
+      and extends(@hearings, old @hearings)
+      and 0 <= Int(@today) - Int(old @today) <= 1
+  }
 
-spec fn extends(now: [Ruling], before: [Ruling]) -> Bool {
-  before.size <= now.size and every at, ruling in before { now[at] == ruling }
+spec fn extends<T: Exact>(now: [T], before: [T]) -> Bool {
+  before.size <= now.size and every at, item in before { identical(now[at], item) }
 }
 
 pub fn Resort.new(budget: Size) -> Resort { Resort { ledger: Ledger.new(budget) } }
@@ -75,8 +89,18 @@ pub fn Resort.ruling(self, id: RulingId) -> Ruling { @ledger.rulings[id] }
 // The ruling that a story is about.
 pub fn Resort.cited(self, story: TellingId) -> Ruling { @ruling(@tellings[story].ruling) }
 
+// The rule in NOTES.md: from the day of their complaint, a guest is here on as many days as they
+// have nights, unless a challenge that they won went unpaid.
+pub spec fn Resort.is_here(self, id: GuestId) -> Bool {
+  @stays.get(id) is some(stay)
+    and 0 <= Int(@today) - Int(stay.arrived) < stay.guest.case.nights
+    and every hearing in @hearings { hearing.guest != id or hearing.verdict is not :unpaid }
+}
+
 // A guest complains on their first day, and checks out on the morning after their last night.
 pub fn Resort.is_staying(self, id: GuestId) -> Bool {
+  claim result == @is_here(id)
+
   stay = @stays[id]
   Int(@today) < Int(stay.arrived) + stay.guest.case.nights and not @has_walked_out(id)
 }
@@ -155,7 +179,7 @@ spec fn Resort.was_wronged(self, told: Telling) -> Bool {
 
 // Nobody who's here knows that they were treated worse.
 pub spec fn Resort.is_at_peace(self) -> Bool {
-  every told in @tellings { not (@is_staying(told.listener) and @was_wronged(told)) }
+  every told in @tellings { not (@is_here(told.listener) and @was_wronged(told)) }
 }
 
 fn Resort.is_envious(self, told: Telling) -> Bool {
@@ -186,7 +210,7 @@ fn Resort.would_bluff(self, told: Telling) -> Bool {
 pub fn Resort.next_challenge(self) -> TellingId? {
   claim if result is none { @is_at_peace() }
   claim if result is some(story) {
-    story < @tellings.size and @is_staying(@tellings[story].listener)
+    story < @tellings.size and @is_here(@tellings[story].listener)
   }
 
   var best: TellingId? = none
@@ -244,6 +268,9 @@ pub fn Resort.hear(edit self, story: TellingId, reply: Reply) -> Hearing {
 
 // Returns false if the week is over.
 pub fn Resort.start_next_day(edit self) -> Bool {
+  claim result == (old @today is not :sunday)
+  claim Int(@today) == Int(old @today) + if result { 1 } else { 0 }
+
   @today = @today.next() else return false
   true
 }

@@ -29,6 +29,19 @@ test "nobody is told their own story, or the same one twice" {
   expect not resort.tell(bob, ann, 0) and not resort.tell(ann, ann, 0)
 }
 
+test "a guest is here on as many days as they have nights" {
+  (nights, expected) = each((1, "Tue"), (2, "Tue Wed"), (7, "Tue Wed Thu Fri Sat Sun"))
+  var resort = Resort.new(0), days = List<Text>()
+  expect resort.start_next_day()
+  expect resort.settle(visitor("Ann", Case { ..middling, nights }), :apology)
+  loop {
+    if resort.is_staying(ann) { days.push(resort.today.title.first_bytes(3)) }
+    if not resort.start_next_day() { break }
+  }
+
+  expect days.join(" ") == expected
+}
+
 test "a story outlives its guest's stay only if someone heard it" {
   var resort = Resort.new(500)
   expect resort.settle(visitor("Ann", Case { ..middling, nights: 1 }), :dinner)
