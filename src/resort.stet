@@ -67,6 +67,8 @@ pub type Resort {
   claim every method {
     @ledger.budget == old @ledger.budget and extends(@ledger.rulings, old @ledger.rulings)
   }
+  // A story that's been heard is never lost.
+  claim every method { extends(@tellings, old @tellings) }
   // No stay is shortened, no verdict is undone, and no day is skipped or lived twice.
   claim every method {
     extends(@stays, old @stays)
@@ -140,9 +142,36 @@ pub fn Resort.settle(edit self, guest: Guest, remedy: Remedy) -> Bool {
   is_paid
 }
 
+// A guest knows of their own rulings, and of those that they've been told about.
+pub spec fn Resort.knows(self, id: GuestId, ruling: RulingId) -> Bool {
+  (@ledger.rulings.get(ruling) is some(made) and made.guest == id)
+    or any told in @tellings { told.listener == id and told.ruling == ruling }
+}
+
+// All that has happened since `before` is that guests have told each other stories.
+pub spec fn Resort.only_gossiped_since(self, before: Resort) -> Bool {
+  extends(@tellings, before.tellings)
+    and @today == before.today
+    and @ledger == before.ledger
+    and @stays == before.stays
+    and @hearings == before.hearings
+}
+
 // Passes on a story, if both guests are here, the teller knows it and the listener doesn't.
 pub fn Resort.tell(edit self, teller: GuestId, listener: GuestId, ruling: RulingId) -> Bool {
-  claim @ledger == old @ledger
+  claim result
+    == old (@is_here(teller)
+      and @is_here(listener)
+      and @knows(teller, ruling)
+      and not @knows(listener, ruling))
+  claim @only_gossiped_since(old self)
+  claim @tellings.size == old @tellings.size + if result { 1 } else { 0 }
+  claim if result {
+    @tellings.last() is some(told)
+      and told.ruling == ruling
+      and told.teller == teller
+      and told.listener == listener
+  }
 
   if not @is_staying(teller) or not @is_staying(listener) { return false }
   subject = @ruling(ruling).guest
