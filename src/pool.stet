@@ -1,6 +1,6 @@
 // An afternoon at the pool, where guests fall into small groups and swap every story they know.
 import random
-import ./ledger { GuestId }
+import ./ledger { GuestId, RulingId }
 import ./resort { Resort, Telling }
 
 const group_size = 3
@@ -9,23 +9,99 @@ const group_size = 3
 pub data Chat { guests: List<GuestId>, best_story: Telling? }
 
 pub fn mingle(edit resort: Resort, edit rng: random.Rng) -> List<Chat> {
+  claim resort.only_gossiped_since(old resort)
+
+  // Everyone who's staying is at the pool, and nobody else is.
+  claim every id: GuestId {
+    resort.is_here(id) == any chat in result { chat.guests.has(id) }
+  }
+
+  // Each of them leaves knowing all that anyone in their group knew.
+  claim every chat in result { have_shared(chat.guests, old resort, resort) }
+
   var bathers = resort.guest_ids().filter(id => resort.is_staying(id))
   rng.shuffle(edit bathers)
+  prove every id: GuestId { resort.is_here(id) == bathers.has(id) }
+  deal(bathers).map(group => swap_stories(edit resort, group))
+}
 
-  // Dealing the guests out like cards leaves nobody alone.
+// Dealing the guests out like cards leaves nobody alone.
+fn deal(bathers: [GuestId]) -> List<List<GuestId>> {
+  claim every id in bathers {
+    any group in result { group.has(id) }
+  }
+
+  claim every group in result {
+    every id in group { bathers.has(id) }
+  }
+
   var groups = List.filled(bathers.size.ceil_div(group_size), List<GuestId>())
-  for at, id in bathers { groups[at % groups.size].push(id) }
-  groups.map(group => swap_stories(edit resort, group))
+  for at, id in bathers {
+    invariant every dealt in bathers[..at] {
+      any group in groups { group.has(dealt) }
+    }
+
+    invariant every group in groups {
+      every dealt in group { bathers.has(dealt) }
+    }
+
+    groups[at % groups.size].push(id)
+  }
+
+  groups
+}
+
+spec fn have_shared(group: [GuestId], before: Resort, now: Resort) -> Bool {
+  every teller in group {
+    every listener in group { has_told_all(teller, listener, before, now) }
+  }
+}
+
+spec fn has_told_all(teller: GuestId, listener: GuestId, before: Resort, now: Resort) -> Bool {
+  every ruling: RulingId {
+    if before.knows(teller, ruling) { now.knows(listener, ruling) }
+  }
 }
 
 fn swap_stories(edit resort: Resort, group: [GuestId]) -> Chat {
+  proved require every id in group { resort.is_here(id) }
+  claim resort.only_gossiped_since(old resort)
+  claim result.guests == group and have_shared(group, old resort, resort)
+
   first_new = resort.tellings.size
-  for teller in group {
-    for listener in group {
-      for ruling in 0..resort.ledger.rulings.size { _ = resort.tell(teller, listener, ruling) }
+  for at, teller in group {
+    invariant resort.only_gossiped_since(old resort)
+    invariant every done in group[..at] {
+      every other in group { has_told_all(done, other, old resort, resort) }
+    }
+
+    for next, listener in group {
+      invariant resort.only_gossiped_since(old resort)
+      invariant every done in group[..at] {
+        every other in group { has_told_all(done, other, old resort, resort) }
+      }
+
+      invariant every other in group[..next] { has_told_all(teller, other, old resort, resort) }
+
+      tell_all(edit resort, teller, listener)
     }
   }
 
   news = resort.tellings[first_new..]
   Chat { guests: group, best_story: news.max_by(told => resort.ruling(told.ruling).remedy.price) }
+}
+
+fn tell_all(edit resort: Resort, teller: GuestId, listener: GuestId) {
+  proved require resort.is_here(teller) and resort.is_here(listener)
+  claim resort.only_gossiped_since(old resort)
+  claim has_told_all(teller, listener, old resort, resort)
+
+  for ruling in 0..resort.ledger.rulings.size {
+    invariant resort.only_gossiped_since(old resort)
+    invariant every done in 0..ruling {
+      if (old resort).knows(teller, done) { resort.knows(listener, done) }
+    }
+
+    _ = resort.tell(teller, listener, ruling)
+  }
 }

@@ -35,3 +35,10 @@ test "guests learn what their group knew, and nothing else" (arrivals: [Guest; 1
     expect resort.start_next_day()
   }
 }
+
+test "however many guests there are, each is in one group of two or three" {
+  bathers: List<GuestId> = List.filled_by(each(2..=35), id => id)
+  groups = deal(bathers)
+  expect groups.all(group => 2 <= group.size <= 3)
+  expect groups.flat_map(group => group).sorted() == bathers
+}
