@@ -89,7 +89,11 @@ pub fn Resort.guest_ids(self) -> List<GuestId> { List.filled_by(@stays.size, id 
 pub fn Resort.ruling(self, id: RulingId) -> Ruling { @ledger.rulings[id] }
 
 // The ruling that a story is about.
-pub fn Resort.cited(self, story: TellingId) -> Ruling { @ruling(@tellings[story].ruling) }
+pub fn Resort.cited(self, story: TellingId) -> Ruling {
+  claim result == @ledger.rulings[@tellings[story].ruling]
+
+  @ruling(@tellings[story].ruling)
+}
 
 // The rule in NOTES.md: from the day of their complaint, a guest is here on as many days as they
 // have nights, unless a challenge that they won went unpaid.
@@ -240,6 +244,15 @@ pub fn Resort.next_challenge(self) -> TellingId? {
   claim if result is none { @is_at_peace() }
   claim if result is some(story) {
     story < @tellings.size and @is_here(@tellings[story].listener)
+  }
+
+  // Nobody is heard ahead of a guest who's owed something dearer.
+  claim if result is some(story) {
+    every told in @tellings {
+      if @is_here(told.listener) and @was_wronged(told) {
+        @ledger.rulings[told.ruling].remedy.price <= @cited(story).remedy.price
+      }
+    }
   }
 
   var best: TellingId? = none

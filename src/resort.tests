@@ -1,4 +1,4 @@
-import ./cases { Case }
+import ./cases { Case, all_cases }
 import ./fixtures { middling, visitor }
 import ./guests { Temper }
 
@@ -90,6 +90,45 @@ test "a guest who's one night short loses, however strong otherwise, and tries o
   expect resort.settle(visitor("Bob", nearly, temper), :apology) and resort.tell(ann, bob, 0)
   expect (resort.next_challenge() is none) == (temper is :mild)
   expect resort.hear(0, :concede).verdict is :dismissed and resort.next_challenge() is none
+}
+
+test "a pushy guest bluffs from two levels short, a mild one never, and the rest from one" {
+  (temper, reach) =
+    each((Temper.mild, 0), (Temper.fair, 1), (Temper.influencer, 1), (Temper.pushy, 2))
+  had = each(Remedy.breakfast, :dinner)
+  for own in all_cases {
+    var resort = Resort.new(500)
+    expect resort.settle(visitor("Ann"), :dinner)
+      and resort.settle(visitor("Bob", own, temper), had)
+    expect resort.tell(ann, bob, 0)
+
+    // Ann's case is serious, for 3 nights, and silver.
+    levels_short = [2, 1, 0, 0, 0][Int(own.inconvenience)]
+      + [2, 1, 0, 0, 0, 0, 0][own.nights - 1]
+      + [1, 0, 0, 0][Int(own.loyalty)]
+    expect (resort.next_challenge() is not none) == (had is :breakfast and levels_short <= reach)
+  }
+}
+
+test "losing a bluff ends that guest's bluffs, but not their real claims or anyone else's bluffs" {
+  longer = Case { ..middling, nights: 4 }
+  var resort = three_guests(budget: 1000)
+  dee = resort.stays.size
+  expect resort.settle(visitor("Dee", longer), :free_night)
+  expect resort.settle(visitor("Eve", longer), :upgrade)
+  expect resort.tell(dee, bob, 3) and resort.tell(dee + 1, bob, 4)
+  expect resort.next_challenge() == 0 and resort.hear(0, :concede).verdict is :dismissed
+  expect resort.next_challenge() is none
+  expect resort.tell(ann, bob, 0) and resort.next_challenge() == 2
+  expect resort.tell(dee, cat, 3) and resort.next_challenge() == 3
+}
+
+test "a guest who has won a challenge may still bluff" {
+  var resort = three_guests()
+  expect resort.tell(ann, bob, 0) and resort.hear(0, :concede).verdict is :upheld
+  dee = resort.stays.size
+  expect resort.settle(visitor("Dee", Case { ..middling, nights: 4 }), :upgrade)
+  expect resort.tell(dee, bob, 4) and resort.next_challenge() == 1
 }
 
 test "the verdict follows the rule, whatever the reply" (
