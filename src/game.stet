@@ -21,8 +21,21 @@ pub type Scene =
   | closed
 
 pub type Game { pub readonly resort: Resort, pub readonly scene: Scene, rng: random.Rng }
+  claim @resort.ledger.budget == budget
+  // The guest who's challenging is still here, and was told the story that they cite.
+  claim if @scene is :challenge(story) {
+    @resort.tellings.get(story) is some(told) and @resort.is_here(told.listener)
+  }
+  // Neither a day nor the week ends while a guest who's here knows that they were treated worse.
+  claim every method {
+    if @resort.today != old @resort.today or (@scene is :closed and old @scene is not :closed) {
+      (old @resort).is_at_peace()
+    }
+  }
 
 pub fn Game.new(seed: u32) -> Game {
+  claim result.scene is :complaint(_) and result.resort.ledger.rulings.is_empty()
+
   var game = Game { resort: Resort.new(budget), scene: :closed, rng: random.new(seed) }
   game.call_next_guest()
   game
@@ -34,6 +47,20 @@ pub fn Game.settled_today(self) -> Size {
 
 // Settles the complaint at the desk, unless the remedy costs more than is left.
 pub fn Game.offer(edit self, remedy: Remedy) {
+  // The remedy that was chosen is recorded for the guest at the desk, and nothing else is.
+  claim if old @scene is :complaint(guest) and remedy.price <= old @resort.ledger.funds {
+    @resort.has_settled(old @resort, guest, remedy) and @scene is :complaint(_) | :pool(_)
+  } else {
+    identical(self, old self)
+  }
+
+  // Stories spread when the morning ends, and only then.
+  claim if old @scene is :complaint(_) and @scene is :pool(chats) {
+    pool.mingle returned chats
+  } else {
+    @resort.tellings == old @resort.tellings
+  }
+
   :complaint(guest) = @scene else return
   if not @resort.settle(guest, remedy) { return }
   if @settled_today() < complaints_per_day {
@@ -45,14 +72,28 @@ pub fn Game.offer(edit self, remedy: Remedy) {
 
 // Answers the challenge at the desk.
 pub fn Game.reply(edit self, reply: Reply) {
+  // The challenge at the desk is the one that's decided, and its verdict is the one that's shown.
+  claim if old @scene is :challenge(story) {
+    @scene is :verdict(hearing)
+      and hearing.story == story
+      and hearing.reply == reply
+      and @resort.has_decided(old @resort, hearing)
+  } else {
+    identical(self, old self)
+  }
+
   if @scene is :challenge(story) { @scene = :verdict(@resort.hear(story, reply)) }
 }
 
 // Leaves a scene that has nothing to decide.
 pub fn Game.move_on(edit self) {
-  // Neither a day nor the week ends while a guest who's here knows that they were treated worse.
-  claim if @resort.today != old @resort.today or (@scene is :closed and old @scene is not :closed) {
-    (old @resort).is_at_peace()
+  // It costs nothing, and can't be used to skip a complaint or a challenge.
+  claim @resort.has_same_records(old @resort)
+  claim if old @scene is not :pool(_) | :verdict(_) { identical(self, old self) }
+
+  // While a guest who's here knows that they were treated worse, someone comes to the desk.
+  claim if old @scene is :pool(_) | :verdict(_) and not (old @resort).is_at_peace() {
+    @scene is :challenge(_)
   }
 
   if @scene is not :pool(_) | :verdict(_) { return }
@@ -74,5 +115,7 @@ fn Game.call_next_guest(edit self) {
 }
 
 fn Game.end_day(edit self) {
+  proved require (@scene is :pool(_) | :verdict(_)) and @resort.is_at_peace()
+
   if @resort.start_next_day() { @call_next_guest() } else { @scene = :closed }
 }

@@ -35,6 +35,10 @@ pub type Resort {
   claim every ruling in @ledger.rulings {
     ruling.guest < @stays.size and ruling.case == @stays[ruling.guest].guest.case
   }
+  // Every guest has had a ruling.
+  claim every id in 0..@stays.size {
+    any ruling in @ledger.rulings { ruling.guest == id }
+  }
   // Every story is about a real ruling on someone else, and was heard from another guest.
   claim every told in @tellings {
     told.ruling < @ledger.rulings.size
@@ -117,6 +121,11 @@ pub fn Resort.has_walked_out(self, id: GuestId) -> Bool {
 
 // The best remedy that a guest has been given.
 pub fn Resort.received(self, id: GuestId) -> Remedy {
+  claim any ruling in @ledger.rulings { ruling.guest == id and ruling.remedy == result }
+  claim every ruling in @ledger.rulings {
+    ruling.guest != id or ruling.remedy.price <= result.price
+  }
+
   best = @ledger.rulings.filter(ruling => ruling.guest == id).max_by(ruling => Int(ruling.remedy))
   best?.remedy else panic("every guest has had a ruling")
 }
@@ -128,18 +137,21 @@ pub fn Resort.could_cite(self, case: Case, remedy: Remedy) -> List<GuestId> {
   })
 }
 
+// Since `before`, the books have gained just this guest and this ruling on their case.
+pub spec fn Resort.has_settled(self, before: Resort, guest: Guest, remedy: Remedy) -> Bool {
+  ruling = Ruling { guest: before.stays.size, case: guest.case, remedy, day: before.today }
+  @stays == before.stays + [Stay { guest, arrived: before.today }]
+    and @ledger.rulings == before.ledger.rulings + [ruling]
+    and @ledger.funds == before.ledger.funds - remedy.price
+    and @today == before.today
+    and @hearings == before.hearings
+}
+
 // Rules on a new guest's complaint. Returns false if the funds don't cover the remedy.
 pub fn Resort.settle(edit self, guest: Guest, remedy: Remedy) -> Bool {
   claim result == (remedy.price <= old @ledger.funds)
-  claim @ledger.funds == old @ledger.funds - if result { remedy.price } else { 0 }
-  claim if result {
-    @stays == old @stays + [Stay { guest, arrived: @today }]
-      and @ledger.rulings
-        == old @ledger.rulings
-          + [Ruling { guest: old @stays.size, case: guest.case, remedy, day: @today }]
-  } else {
-    self == old self
-  }
+  claim if result { @has_settled(old self, guest, remedy) } else { self == old self }
+  claim @tellings == old @tellings
 
   is_paid = @ledger.grant(Ruling { guest: @stays.size, case: guest.case, remedy, day: @today })
   if is_paid { @stays.push(Stay { guest, arrived: @today }) }
@@ -268,25 +280,36 @@ pub fn Resort.next_challenge(self) -> TellingId? {
   best
 }
 
+// Since `before`, all that has happened is this hearing, and it was decided by the rule.
+pub spec fn Resort.has_decided(self, before: Resort, hearing: Hearing) -> Bool {
+  told = before.tellings.get(hearing.story) else return false
+  remedy = before.ledger.rulings[told.ruling].remedy
+  case = before.stays[told.listener].guest.case
+  award = Ruling { guest: told.listener, case, remedy, day: before.today }
+  is_fair = match hearing.verdict {
+    :upheld => before.was_wronged(told)
+      and @ledger.rulings == before.ledger.rulings + [award]
+      and @ledger.funds == before.ledger.funds - remedy.price
+    :unpaid =>
+      before.was_wronged(told) and before.ledger.funds < remedy.price and @ledger == before.ledger
+    :dismissed => not before.was_wronged(told) and @ledger == before.ledger
+  }
+
+  is_fair
+    and hearing.guest == told.listener
+    and @hearings == before.hearings + [hearing]
+    and @today == before.today
+    and @stays == before.stays
+    and @tellings == before.tellings
+}
+
 // Decides the challenge of the guest who heard this story. The reply is only recorded: it can spoil
 // a review, but the verdict depends on the facts alone.
 pub fn Resort.hear(edit self, story: TellingId, reply: Reply) -> Hearing {
   require story < @tellings.size
-  claim (result.verdict is not :dismissed) == old @was_wronged(@tellings[story])
-  claim if result.verdict is :unpaid { @ledger.funds < old @cited(story).remedy.price }
-  claim if result.verdict is :upheld {
-    @ledger.funds == old @ledger.funds - old @cited(story).remedy.price
-  } else {
-    @ledger == old @ledger
-  }
-
-  // The winner gets the very remedy that they cited.
-  claim if result.verdict is :upheld {
-    @ledger.rulings.size == old @ledger.rulings.size + 1
-      and @ledger.rulings.last() is some(latest)
-      and latest.guest == @tellings[story].listener
-      and latest.remedy == @ledger.rulings[@tellings[story].ruling].remedy
-  }
+  claim result.story == story and result.reply == reply
+  claim result.had == (old self).received(result.guest)
+  claim @has_decided(old self, result)
 
   // Nobody can collect twice on one story.
   claim if result.verdict is :upheld { not @was_wronged(@tellings[story]) }
@@ -308,9 +331,18 @@ pub fn Resort.hear(edit self, story: TellingId, reply: Reply) -> Hearing {
   hearing
 }
 
+// Nothing but the day has changed.
+pub spec fn Resort.has_same_records(self, before: Resort) -> Bool {
+  @ledger == before.ledger
+    and @stays == before.stays
+    and @tellings == before.tellings
+    and @hearings == before.hearings
+}
+
 // Returns false if the week is over.
 pub fn Resort.start_next_day(edit self) -> Bool {
   claim result == (old @today is not :sunday)
+  claim @has_same_records(old self)
   claim Int(@today) == Int(old @today) + if result { 1 } else { 0 }
 
   @today = @today.next() else return false
