@@ -1,9 +1,4 @@
-// A Session runs the view with no terminal.
-
-fn press(edit session: ui.Session, edit app: App, keys: Str) -> Text {
-  session.send_keys(keys)
-  session.render((edit provider) => with ui.View = edit provider { show(edit app) }).text()
-}
+import ./screens { press }
 
 // Returns the text on the screen after the rules are put away and these keys are typed.
 fn screen_after(keys: Str) -> Text {

@@ -1,0 +1,139 @@
+import ./resort { Reply, Verdict }
+import ./screens { listing, meters, play_weeks, star_row, words_of }
+
+// What a challenger should say and show, going by the books as they were before the verdict.
+fn expected_challenge(resort: Resort, story: TellingId) -> Text {
+  told = resort.tellings[story]
+  cited = resort.ledger.rulings[told.ruling]
+  (guest, rival) = (resort.stays[told.listener].guest, resort.stays[cited.guest].guest)
+  (own, theirs) = (meters(guest.case), meters(rival.case))
+  """
+    {guest.name} is back
+    “But you gave {rival.name} {listing(cited.remedy).phrase} on {cited.day.title}!”
+    “And for what? ‘{rival.complaint}’”
+    “What about me? {guest.complaint}”
+                    {guest.name}         {rival.name}
+    Inconvenience   {own.inconvenience}  {theirs.inconvenience}
+    Length of stay  {own.stay}           {theirs.stay}
+    Loyalty         {own.loyalty}        {theirs.loyalty}
+    Was given       {listing(resort.received(told.listener)).title} {listing(cited.remedy).title}
+    Word got around: {expected_route(resort, told.ruling, told.listener)}
+    """
+}
+
+// This finds each teller by a search, where the program follows `source`.
+fn expected_route(resort: Resort, ruling: Size, id: Size) -> Text {
+  name = resort.stays[id].guest.name
+  if resort.ledger.rulings[ruling].guest == id { return name }
+  [told] = resort.tellings.filter(each => each.ruling == ruling and each.listener == id)
+    else panic("a guest is told a story once")
+  "{expected_route(resort, ruling, told.teller)} → {name}"
+}
+
+test "a challenge shows the ruling that was made, each guest's own case, and the full price" {
+  var cites_earlier_day = false, is_secondhand = false
+  for turn in play_weeks(8) {
+    :challenge(story) = turn.game.scene else continue
+    resort = turn.game.resort
+    cited = resort.ledger.rulings[resort.tellings[story].ruling]
+    remedy = listing(cited.remedy)
+    expect turn.body == words_of("""
+      {expected_challenge(resort, story)}
+      Your reply (the manager is listening)
+      [g] “You're quite right. Have {remedy.phrase}.” ${remedy.price}
+      [i] “Ah, but their inconvenience was worse.”
+      [s] “Ah, but their stay is longer.”
+      [l] “Ah, but their loyalty level is higher.”
+      p policy so far  ? rules  q resign
+      """)
+    if cited.day != resort.today { cites_earlier_day = true }
+    if resort.tellings[story].source is not none { is_secondhand = true }
+  }
+
+  expect cites_earlier_day and is_secondhand
+}
+
+table reply_for(key: Char) -> Reply? {
+  'g'  => :concede
+  'i'  => :distinguish(:inconvenience)
+  's'  => :distinguish(:stay)
+  'l'  => :distinguish(:loyalty)
+  else => none
+}
+
+test "each key gives the reply that's beside it, and other keys give none" {
+  var pressed = Set<Char>()
+  for turn in play_weeks(3) {
+    :challenge(story) = turn.game.scene else continue
+    pressed.add(turn.key)
+    if reply_for(turn.key) is some(reply) {
+      expect turn.after.scene is :verdict(hearing)
+        and hearing.story == story
+        and hearing.reply == reply
+    } else {
+      expect turn.after.scene == turn.game.scene and turn.after.resort == turn.game.resort
+    }
+  }
+
+  expect "gisl12345\r".chars.all(key => pressed.has(key))
+}
+
+// The keys of the excuses that are true, each with the manager's word for it.
+fn true_excuses(own: Case, cited: Case) -> List<(Char, Text)> {
+  var excuses = List<(Char, Text)>()
+  if Int(own.inconvenience) < Int(cited.inconvenience) { excuses.push(('i', "inconvenience")) }
+  if own.nights < cited.nights { excuses.push(('s', "length of stay")) }
+  if Int(own.loyalty) < Int(cited.loyalty) { excuses.push(('l', "loyalty")) }
+  excuses
+}
+
+table expected_aftermath(verdict: Verdict, key: Char, is_true_excuse: Bool) -> Str {
+  :upheld    | 'g' | _     => "They shouldn't have had to ask, and they take off a star."
+  :upheld    | _   | _     => "Your excuse wasn't true. That's a star off, and another for having to ask."
+  :unpaid    | _   | _     => "They check out at once, with the robe."
+  :dismissed | 'g' | _     => "You have to take back your promise, and they take off a star."
+  :dismissed | _   | true  => "They can't argue with that. It was worth a try."
+  :dismissed | _   | false => "That isn't the excuse you gave, and they take off a star."
+}
+
+test "a verdict follows from the cases that the player read, and charges the price that it names" {
+  var aftermaths = Set<Text>()
+  turns = play_weeks(8)
+  for at, turn in turns {
+    (:challenge(story), :verdict(hearing)) = (turn.game.scene, turn.after.scene) else continue
+    resort = turn.game.resort
+    guest = resort.stays[resort.tellings[story].listener].guest
+    cited = resort.ledger.rulings[resort.tellings[story].ruling]
+    remedy = listing(cited.remedy)
+    excuses = true_excuses(guest.case, cited.case)
+    (verdict, charge, words) = if not excuses.is_empty() {
+      (
+        Verdict.dismissed,
+        0,
+        "DISMISSED. The case is weaker on {excuses.map(each => each.1).join(" and ")}.",
+      )
+    } else if remedy.price > resort.ledger.funds {
+      (Verdict.unpaid, 0, "UPHELD, and you haven't got ${remedy.price}.")
+    } else {
+      (
+        Verdict.upheld,
+        remedy.price,
+        "UPHELD. {guest.name} gets {remedy.phrase}, for ${remedy.price}.",
+      )
+    }
+
+    ending = expected_aftermath(verdict, turn.key, excuses.any(each => each.0 == turn.key))
+    aftermaths.add(ending)
+    expect turn.after.resort.ledger.funds == resort.ledger.funds - charge
+    expect turns[at + 1].body == words_of("""
+      {expected_challenge(resort, story)}
+      The manager rules
+      {words}
+      {ending}
+      Their review now: {star_row(reviews.stars(turn.after.resort, hearing.guest))}
+      enter next  p policy so far  ? rules  q resign
+      """)
+  }
+
+  expect aftermaths.size == 6
+}
