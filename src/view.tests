@@ -1,4 +1,4 @@
-import ./screens { press }
+import ./screens { play_weeks, press }
 
 // Returns the text on the screen after the rules are put away and these keys are typed.
 fn screen_after(keys: Str) -> Text {
@@ -9,6 +9,24 @@ fn screen_after(keys: Str) -> Text {
 test "the screen shows the budget and the keys" {
   expect screen_after("").contains("$2,500 left")
   expect screen_after("").contains("resign")
+}
+
+test "every scene shows the day, the funds and the rating" {
+  days = ["Monday", "Tuesday", "Wednesday", "Thursday", "Friday", "Saturday", "Sunday"]
+  for turn in play_weeks(2) {
+    resort = turn.game.resort
+    (day, funds) = (days[Int(resort.today)], resort.ledger.funds.with_commas())
+    rating = if reviews.rating(resort) is some(stars) { "{stars} ★" } else { "no reviews" }
+    expect turn.status == "BUT YOU GAVE THEM ONE {day} ${funds} left {rating}"
+  }
+}
+
+test "Enter, and no other key, leaves the pool or a verdict" {
+  for turn in play_weeks(2) {
+    if turn.game.scene is :pool(_) | :verdict(_) {
+      expect (turn.after.scene != turn.game.scene) == (turn.key == '\r')
+    }
+  }
 }
 
 test "a number pays for its remedy" { expect screen_after("23").contains("$2,415 left") }
@@ -61,6 +79,11 @@ test "the rules and the policy so far can be read without making a ruling" {
   expect screen_after("?").contains("Welcome to the front desk")
   expect screen_after("3p").contains("§1  Dinner for ")
   expect screen_after("3p5\r?5\r") == screen_after("3")
+}
+
+test "a challenge can't be answered from behind the rules, the policy or a resignation" {
+  keys = keys_until("is back")
+  expect screen_after(keys + each("?gisl\r", "pgisl\r", "qgisln")) == screen_after(keys)
 }
 
 test "resigning has to be confirmed" {
