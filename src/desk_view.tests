@@ -1,5 +1,5 @@
 import ./guests { Temper }
-import ./screens { listing, meters, play_weeks, star_row, words_of }
+import ./screens { between, listing, meters, play_weeks, star_row, words_of }
 
 const offers: List<(Char, Remedy)> = [
   ('1', :apology),
@@ -14,13 +14,6 @@ table manner(temper: Temper) -> Str {
   :fair       => "only wants what's fair"
   :pushy      => "would like your full name"
   :influencer => "is filming this (review counts triple)"
-}
-
-// The part of a screen from the end of `start` up to `end`.
-fn between(screen: Str, start: Str, end: Str) -> Text {
-  (_, some(rest)) = screen.cut_text(start) else panic("the screen lacks {start}")
-  (part, some(_)) = rest.cut_text(end) else panic("the screen lacks {end}")
-  part.trim()
 }
 
 test "the desk shows the case of the guest who's there" {

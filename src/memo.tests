@@ -1,4 +1,6 @@
-import ./fixtures { strongest, visitor, weakest }
+import ./fixtures { middling, strongest, visitor, weakest }
+import ./guests { Guest }
+import ./screens { between, listing, words_of }
 
 test "the memo for a short week" {
   var resort = Resort.new(500)
@@ -41,6 +43,133 @@ test "a favor for the weakest case is owed to everyone" {
   expect resort.settle(visitor("Ann", weakest), :free_night)
   expect text(resort).contains("§1  Free night for anyone, over any complaint at all.")
   expect text(resort).contains("§2  An apology is no longer enough for anyone.")
+}
+
+test "the challenges lost are those that were upheld, whether or not they were paid" {
+  var resort = Resort.new(130)
+  expect resort.settle(visitor("Ann"), :dinner)
+  for name in ["Bob", "Cat"] { expect resort.settle(visitor(name), :apology) }
+  for name in ["Dee", "Eve", "Fay"] {
+    expect resort.settle(visitor(name, Case { ..middling, nights: 2 }), :apology)
+  }
+
+  for id in 1..=5 { expect resort.tell(0, id, 0) }
+  for story in 0..5 { _ = resort.hear(story, :concede) }
+  expect resort.hearings.map(hearing => hearing.verdict)
+    == [:upheld, :unpaid, :dismissed, :dismissed, :dismissed]
+  expect text(resort).contains("You spent $120 of $130 on 6 guests, and lost 2 of 5 challenges.")
+  expect text(resort)
+    .ends_with("AT THE POOL\nCat got an apology, is owed dinner, and has a lawyer.")
+}
+
+test fate {
+  45 => "Head office is adopting your policy worldwide."
+  44 => "You're promoted to a desk with a chair."
+  40 => "You're promoted to a desk with a chair."
+  39 => "You may keep your job, and your name tag."
+}
+
+// A printed clause, as someone who has only the memo would understand it.
+data Promise {
+  remedy: Remedy,
+  members: List<Loyalty>,
+  min_nights: Int,
+  troubles: List<Inconvenience>,
+  source: Text,
+}
+
+fn Promise.fits(self, case: Case) -> Bool {
+  @members.has(case.loyalty) and case.nights >= @min_nights and @troubles.has(case.inconvenience)
+}
+
+fn read_members(words: Str) -> List<Loyalty> {
+  match words {
+    "anyone" => [:basic, :silver, :gold, :platinum]
+    "Silver members and up" => [:silver, :gold, :platinum]
+    "Gold members and up" => [:gold, :platinum]
+    "Platinum members" => [:platinum]
+    else => panic("can't tell who is meant by {words}")
+  }
+}
+
+fn read_troubles(words: Str) -> List<Inconvenience> {
+  match words {
+    "any complaint at all" => [:trifling, :annoying, :serious, :dreadful, :ruinous]
+    "anything annoying or worse" => [:annoying, :serious, :dreadful, :ruinous]
+    "anything serious or worse" => [:serious, :dreadful, :ruinous]
+    "anything dreadful or worse" => [:dreadful, :ruinous]
+    "anything ruinous" => [:ruinous]
+    else => panic("can't tell which complaints are meant by {words}")
+  }
+}
+
+// Reads "1 Dinner for anyone staying 2+ nights, over anything ruinous. See …".
+fn read_clause(clause: Str) -> Promise? {
+  (rule, source) = clause.trim().cut_text(". See ")
+  (numbered_title, terms) = rule.cut_text(" for ")
+  (who, trouble) = (try terms).cut_text(", over ")
+  (members, stay) = who.cut_text(" staying ")
+  title = try numbered_title.cut(' ').1
+  Promise {
+    remedy: try Remedy.all.first_where(remedy => listing(remedy).title == title),
+    members: read_members(members),
+    min_nights: if stay is some(words) {
+      try (try words.strip_suffix("+ nights")).to_int()
+    } else {
+      1
+    },
+    troubles: read_troubles(try trouble),
+    source: try source,
+  }
+}
+
+// The chart has a row for each inconvenience, with seven nights for each loyalty level in turn.
+fn read_chart(memo: Str, case: Case) -> Text {
+  row = between(memo, "\n{case.inconvenience.title} ", "\n")
+  row.words().list()[7 * Int(case.loyalty) + case.nights - 1]
+}
+
+// Reads the memo back, and compares what it promises each case with what the rulings do.
+fn expect_faithful_memo(resort: Resort) {
+  memo = text(resort)
+  clauses = between(words_of(memo), "§", "WHO IS OWED WHAT").split_text("§")
+  promises =
+    clauses[..clauses.size - 1].map(clause => read_clause(clause) else panic("can't read {clause}"))
+  var is_anyone_left_out = false
+  for case in all_cases {
+    citable = resort.ledger.rulings.filter(ruling => case.is_at_least(ruling.case))
+    due: Remedy = citable.max_by(ruling => ruling.remedy.price)?.remedy else :apology
+    expect (promises.first_where(promise => promise.fits(case))?.remedy else :apology) == due
+    expect read_chart(memo, case) == [".", "B", "D", "U", "F"][Int(due)]
+    if due is :apology { is_anyone_left_out = true }
+  }
+
+  expect memo.contains("To everyone else, we are very sorry.") == is_anyone_left_out
+  for promise in promises {
+    expect resort.ledger.rulings.any(ruling => {
+      guest = resort.stays[ruling.guest].guest
+      promise.source == "{guest.name}, {ruling.day.title}: “{guest.complaint}”"
+        and promise.remedy == ruling.remedy
+        and promise.fits(guest.case)
+    })
+  }
+}
+
+test "the memo for any one ruling promises just what that ruling does" {
+  var resort = Resort.new(200)
+  expect resort.settle(visitor("Ann", each(all_cases)), each(Remedy.all))
+  expect_faithful_memo(resort)
+}
+
+test "the memo for a week promises just what its rulings do" (grants: [(Case, Remedy); 12]) {
+  var resort = Resort.new(2400)
+  for at, (case, remedy) in grants {
+    guest = Guest { ..visitor("Guest {at}", case), complaint: "It rained {at} times." }
+    expect resort.settle(guest, remedy)
+    if at % 2 == 1 { expect resort.start_next_day() }
+  }
+
+  expect_faithful_memo(resort)
 }
 
 test "no two cases are worded alike" {

@@ -54,6 +54,13 @@ pub fn words_of(screen: Str) -> Text {
   text.words().list().join(" ")
 }
 
+// The part of a screen from the end of `start` up to `end`.
+pub fn between(screen: Str, start: Str, end: Str) -> Text {
+  (_, some(rest)) = screen.cut_text(start) else panic("the screen lacks {start}")
+  (part, some(_)) = rest.cut_text(end) else panic("the screen lacks {end}")
+  part.trim()
+}
+
 pub data Listing { title: Text, phrase: Text, price: Int }
 
 pub fn listing(remedy: Remedy) -> Listing {
