@@ -39,6 +39,27 @@ test "the day's second and fourth complaints find the widest gap" (seed: u32, of
   }
 }
 
+test "complaints go on finding the widest gap all week" {
+  var game = Game.new(u32(each(0..4))), aimed_after_monday = 0
+  while game.scene is not :closed {
+    if copy game.scene is :complaint(guest) {
+      gaps = policy.widest_gaps(game.resort.ledger.rulings)
+      if game.resort.stays.size % 5 is 1 | 3 and not gaps.is_empty() {
+        expect gaps.has(guest.case)
+        if game.resort.today is not :monday { aimed_after_monday += 1 }
+      }
+
+      // A consistent player leaves gaps open for longest.
+      game.offer(if guest.case.nights > 4 { :dinner } else { :apology })
+    }
+
+    game.reply(:concede)
+    game.move_on()
+  }
+
+  expect aimed_after_monday > 0
+}
+
 // This keeps its own account of a whole week, from what the scenes show and the words of SPEC.md.
 test "any week follows the spec" (seed: u32, offers: [Remedy; 35], reply: Reply) {
   var game = Game.new(seed), spent = 0

@@ -33,6 +33,33 @@ test "a ruling that was overturned no longer caps anything" {
   expect gap(rulings + [Ruling { ..rulings[1], remedy: :dinner }], middling) == 0
 }
 
+// Each guest has a case, a first remedy, and another that they go on to win if it's dearer.
+test "gaps agree with a plain account of what each guest has" (
+  guests: [(Case, Remedy, Remedy); 5],
+) {
+  var rulings = rulings_of(guests.map(((case, first, _)) => (case, first)))
+  for id, (_, first, won) in guests {
+    if Int(won) > Int(first) { rulings.push(Ruling { ..rulings[id], remedy: won }) }
+  }
+
+  expected = all_cases.map(case => {
+    var least = 0, most = 4
+    for (theirs, first, won) in guests {
+      best = max(Int(first), Int(won))
+      if case.is_at_least(theirs) { least = max(least, best) }
+      if theirs.is_at_least(case) { most = min(most, best) }
+    }
+
+    most - least
+  })
+
+  widest = widest_gaps(rulings)
+  for at, case in all_cases {
+    expect gap(rulings, case) == expected[at]
+    expect widest.has(case) == (expected[at] > 0 and expected[at] == expected.max())
+  }
+}
+
 test "a clause is credited to the first ruling that made it, until a broader one replaces it" {
   rulings = rulings_of([
     (middling, :dinner),
