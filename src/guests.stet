@@ -49,3 +49,9 @@ test "the same case is harder to settle with a louder guest" (guest: Guest) {
   stars = Temper.all.map(temper => Guest { ..guest, case, temper }.stars_for(:breakfast))
   expect stars == [5, 3, 2, 2]
 }
+
+test "a review is 5 stars for what was hoped for, and then 3, 2 and 1" (guest: Guest) {
+  case = Case { inconvenience: :ruinous, nights: 7, loyalty: :platinum }
+  demanding = Guest { ..guest, case, temper: :fair }
+  expect Remedy.all.map(remedy => demanding.stars_for(remedy)) == [1, 1, 2, 3, 5]
+}

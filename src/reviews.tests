@@ -1,4 +1,4 @@
-import ./cases { Case }
+import ./cases { Case, Remedy }
 import ./fixtures { middling, visitor }
 import ./resort { Reply }
 
@@ -36,4 +36,23 @@ test "a bluff costs nothing if it's called on the right count" {
 
 test "a guest who walks out leaves no stars" {
   expect stars_after(middling, :concede, budget: 85) == 0
+}
+
+test "stars come off for each challenge, down to one, and only from the guest who made it" {
+  (reply, expected) = each((Reply.concede, [4, 3, 2]), (Reply.distinguish(:stay), [3, 1, 1]))
+  var resort = Resort.new(1000)
+  expect resort.settle(visitor("Bob"), :apology)
+  for story, remedy in [Remedy.dinner, :upgrade, :free_night] {
+    (rival, ruling) = (resort.stays.size, resort.ledger.rulings.size)
+    expect resort.settle(visitor("Ann"), remedy) and resort.tell(rival, 0, ruling)
+    expect resort.hear(story, reply).verdict is :upheld
+    expect stars(resort, 0) == expected[story] and stars(resort, rival) == 5
+  }
+}
+
+test "a guest who walked out still counts in the rating" {
+  var resort = Resort.new(60)
+  expect resort.settle(visitor("Ann"), :dinner) and resort.settle(visitor("Bob"), :apology)
+  expect resort.tell(0, 1, 0) and resort.hear(0, :concede).verdict is :unpaid
+  expect rating(resort) == Rating { tenths: 25 }
 }
