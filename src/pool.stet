@@ -41,10 +41,6 @@ fn deal(bathers: [GuestId]) -> List<List<GuestId>> {
       any group in groups { group.has(dealt) }
     }
 
-    invariant every group in groups {
-      every dealt in group { bathers.has(dealt) }
-    }
-
     groups[at % groups.size].push(id)
   }
 
@@ -70,17 +66,12 @@ fn swap_stories(edit resort: Resort, group: [GuestId]) -> Chat {
 
   first_new = resort.tellings.size
   for at, teller in group {
-    invariant resort.only_gossiped_since(old resort)
     invariant every done in group[..at] {
       every other in group { has_told_all(done, other, old resort, resort) }
     }
 
     for next, listener in group {
       invariant resort.only_gossiped_since(old resort)
-      invariant every done in group[..at] {
-        every other in group { has_told_all(done, other, old resort, resort) }
-      }
-
       invariant every other in group[..next] { has_told_all(teller, other, old resort, resort) }
 
       tell_all(edit resort, teller, listener)
@@ -97,7 +88,6 @@ fn tell_all(edit resort: Resort, teller: GuestId, listener: GuestId) {
   claim has_told_all(teller, listener, old resort, resort)
 
   for ruling in 0..resort.ledger.rulings.size {
-    invariant resort.only_gossiped_since(old resort)
     invariant every done in 0..ruling {
       if (old resort).knows(teller, done) { resort.knows(listener, done) }
     }
