@@ -55,8 +55,12 @@ pub fn Game.offer(edit self, remedy: Remedy) {
   }
 
   // Stories spread when the morning ends, and only then.
-  claim if old @scene is :complaint(_) and @scene is :pool(chats) {
-    pool.mingle returned chats
+  claim if old @scene is :complaint(guest) and @scene is :pool(chats) {
+    any noon: Resort {
+      noon.has_settled(old @resort, guest, remedy)
+        and noon.tellings == old @resort.tellings
+        and pool.have_mingled(chats, noon, @resort)
+    }
   } else {
     @resort.tellings == old @resort.tellings
   }

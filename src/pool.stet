@@ -8,21 +8,33 @@ const group_size = 3
 // `best_story` is the most generous ruling that was news to anyone in the group.
 pub data Chat { guests: List<GuestId>, best_story: Telling? }
 
+// Everyone who's staying was at the pool, and nobody else was. Each of them now knows all that
+// anyone in their group knew before.
+pub spec fn have_mingled(chats: [Chat], before: Resort, now: Resort) -> Bool {
+  now.only_gossiped_since(before)
+    and (every id: GuestId {
+      now.is_here(id) == any chat in chats { chat.guests.has(id) }
+    })
+    and every chat in chats { have_shared(chat.guests, before, now) }
+}
+
 pub fn mingle(edit resort: Resort, edit rng: random.Rng) -> List<Chat> {
-  claim resort.only_gossiped_since(old resort)
-
-  // Everyone who's staying is at the pool, and nobody else is.
-  claim every id: GuestId {
-    resort.is_here(id) == any chat in result { chat.guests.has(id) }
-  }
-
-  // Each of them leaves knowing all that anyone in their group knew.
-  claim every chat in result { have_shared(chat.guests, old resort, resort) }
+  claim have_mingled(result, old resort, resort)
 
   var bathers = resort.guest_ids().filter(id => resort.is_staying(id))
   rng.shuffle(edit bathers)
   prove every id: GuestId { resort.is_here(id) == bathers.has(id) }
-  deal(bathers).map(group => swap_stories(edit resort, group))
+  groups = deal(bathers)
+  var chats = List<Chat>()
+  for at, group in groups {
+    invariant resort.only_gossiped_since(old resort)
+    invariant chats.size == at and every done, chat in chats { chat.guests == groups[done] }
+    invariant every chat in chats { have_shared(chat.guests, old resort, resort) }
+
+    chats.push(swap_stories(edit resort, group))
+  }
+
+  chats
 }
 
 // Dealing the guests out like cards leaves nobody alone.
