@@ -129,6 +129,11 @@ fn read_chart(memo: Str, case: Case) -> Text {
   row.words().list()[7 * Int(case.loyalty) + case.nights - 1]
 }
 
+fn dearest_citable(resort: Resort, case: Case) -> Remedy {
+  citable = resort.ledger.rulings.filter(ruling => case.is_at_least(ruling.case))
+  Remedy.all[citable.map(ruling => Int(ruling.remedy)).max() else 0]
+}
+
 // Reads the memo back, and compares what it promises each case with what the rulings do.
 fn expect_faithful_memo(resort: Resort) {
   memo = text(resort)
@@ -137,8 +142,7 @@ fn expect_faithful_memo(resort: Resort) {
     clauses[..clauses.size - 1].map(clause => read_clause(clause) else panic("can't read {clause}"))
   var is_anyone_left_out = false
   for case in all_cases {
-    citable = resort.ledger.rulings.filter(ruling => case.is_at_least(ruling.case))
-    due: Remedy = citable.max_by(ruling => ruling.remedy.price)?.remedy else :apology
+    due = dearest_citable(resort, case)
     expect (promises.first_where(promise => promise.fits(case))?.remedy else :apology) == due
     expect read_chart(memo, case) == [".", "B", "D", "U", "F"][Int(due)]
     if due is :apology { is_anyone_left_out = true }
@@ -170,6 +174,23 @@ test "the memo for a week promises just what its rulings do" (grants: [(Case, Re
   }
 
   expect_faithful_memo(resort)
+}
+
+test "the memo lists everyone who got less, even after they've left" (grants: [(Case, Remedy); 6]) {
+  var resort = Resort.new(1200), debts = List<Text>()
+  for at, (case, remedy) in grants {
+    expect resort.settle(visitor("Guest {at}", case), remedy) and resort.start_next_day()
+  }
+
+  for at, (case, remedy) in grants {
+    (had, due) = (listing(remedy), listing(dearest_citable(resort, case)))
+    if had.price < due.price {
+      debts.push("Guest {at} got {had.phrase}, is owed {due.phrase}, and hasn't collected.")
+    }
+  }
+
+  if debts.is_empty() { debts.push("Nothing. Everyone got what they're owed.") }
+  expect text(resort).ends_with("AT THE POOL\n{debts.join("\n")}")
 }
 
 test "no two cases are worded alike" {
