@@ -91,3 +91,9 @@ test "names don't repeat, and complaints only when they run out" (case: Case, se
   expect Set.of(met.map(guest => guest.name)).size == names.size
   expect Set.of(met[..8].map(guest => guest.complaint)).size == 8
 }
+
+test "a guest has the case that was asked for, and a complaint to match" (case: Case, seed: u32) {
+  var rng = random.new(seed)
+  guest = new_guest(case, [], edit rng)
+  expect guest.case == case and complaints(case.inconvenience).has(guest.complaint)
+}
