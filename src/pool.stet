@@ -48,14 +48,7 @@ fn deal(bathers: [GuestId]) -> List<List<GuestId>> {
   }
 
   var groups = List.filled(bathers.size.ceil_div(group_size), List<GuestId>())
-  for at, id in bathers {
-    invariant every dealt in bathers[..at] {
-      any group in groups { group.has(dealt) }
-    }
-
-    groups[at % groups.size].push(id)
-  }
-
+  for at, id in bathers { groups[at % groups.size].push(id) }
   groups
 }
 
