@@ -20,7 +20,9 @@
 - A guest complains on the first day of their stay. They're at the pool, and can come back to the
   desk, on as many days as they have nights.
 - At the pool, guests fall into random groups of two or three, and share every ruling that they know of.
-- A guest cites the dearest remedy that they can. A challenge that's paid is a new ruling, and can be cited too.
+- A guest cites the dearest remedy that they can, and among equals the one that they heard of first.
+- A challenge that's paid is a new ruling, and can be cited too. But the ruling behind it is always heard
+  first, so that's the one that guests quote.
 - A guest whose case is one level short in all (two, if they're pushy) bluffs, until they've lost once.
   Mild guests never bluff.
 - The player's reply never changes a verdict, so giving in to a bluff pays nothing.
