@@ -97,7 +97,7 @@ pub fn Game.move_on(edit self) {
 
   // While a guest who's here knows that they were treated worse, someone comes to the desk.
   claim if old @scene is :pool(_) | :verdict(_) and not (old @resort).is_at_peace() {
-    @scene is :challenge(_)
+    @scene is :challenge(story) and (old @resort).next_challenge() == story
   }
 
   if @scene is not :pool(_) | :verdict(_) { return }
