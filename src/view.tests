@@ -99,6 +99,12 @@ test "a short terminal scrolls to the offers" {
   expect press(edit session, edit app, "\x1b[B".repeat(20)).contains("Free night")
 }
 
+test "the guest who follows a verdict is in view, though the verdict was scrolled to its end" {
+  var app = App.new(1), session = ui.Session.new((80, 14))
+  expect press(edit session, edit app, "\r13121\rg\x1b[F").contains("The manager rules")
+  expect press(edit session, edit app, "\r").contains("Front desk: complaint 1 of 5")
+}
+
 test "any keys work on a screen of any size" (columns: u8, rows: u8, seed: u32, choices: List<u8>) {
   var app = App.new(seed), session = ui.Session.new((Int(columns), Int(rows)))
   _ = press(edit session, edit app, "\r")
