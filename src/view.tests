@@ -1,3 +1,4 @@
+import ./cases { Remedy }
 import ./screens { play_weeks, press }
 
 // Returns the text on the screen after the rules are put away and these keys are typed.
@@ -103,6 +104,30 @@ test "the guest who follows a verdict is in view, though the verdict was scrolle
   var app = App.new(1), session = ui.Session.new((80, 14))
   expect press(edit session, edit app, "\r13121\rg\x1b[F").contains("The manager rules")
   expect press(edit session, edit app, "\r").contains("Front desk: complaint 1 of 5")
+}
+
+// A new session has never been scrolled, so it shows how a scene or a page should open.
+test "every scene and page opens at its top, wherever the last was left" (
+  seed: u32,
+  offers: [Remedy; 20],
+) {
+  size = (each(40, 80), 7)
+  var app = App.new(seed), session = ui.Session.new(size)
+  _ = press(edit session, edit app, "\r")
+  for remedy in offers {
+    key: Text = match app.game.scene {
+      :complaint(_) if app.game.resort.ledger.can_afford(remedy) => "{Int(remedy) + 1}"
+      :complaint(_) => "1"
+      :challenge(_) => "g"
+      else => "\r"
+    }
+
+    for typed in ["p", "\r", "?", "\r", key] {
+      _ = press(edit session, edit app, "\x1b[F")
+      var unscrolled = ui.Session.new(size)
+      expect press(edit session, edit app, typed) == press(edit unscrolled, edit app, "")
+    }
+  }
 }
 
 test "any keys work on a screen of any size" (columns: u8, rows: u8, seed: u32, choices: List<u8>) {
