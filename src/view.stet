@@ -29,15 +29,17 @@ pub fn show(edit app: App) {
   if app.is_resigning { confirm_resignation(edit app) }
 }
 
-// The desk's scenes scroll only on a terminal that's smaller than 80 by 24. Each is named for its
-// turn, so that the next starts at the top.
+// The desk's scenes scroll only on a terminal that's smaller than 80 by 24. A scroll position is
+// kept by name, so each scene has its own, and starts at the top.
 fn show_scene(edit game: Game) {
-  turn = "turn {game.resort.stays.size + game.resort.hearings.size}"
+  (complaints, hearings) = (game.resort.stays.size, game.resort.hearings.size)
   match copy game.scene {
-    :complaint(guest) => ui.scroll(turn, () => desk_view.show(edit game, guest))
+    :complaint(guest) => ui.scroll("complaint {complaints}", () => desk_view.show(edit game, guest))
     :pool(chats) => pool_view.show(edit game, chats)
-    :challenge(story) => ui.scroll(turn, () => challenge_view.show_challenge(edit game, story))
-    :verdict(hearing) => ui.scroll(turn, () => challenge_view.show_verdict(edit game, hearing))
+    :challenge(story) =>
+      ui.scroll("challenge {hearings}", () => challenge_view.show_challenge(edit game, story))
+    :verdict(hearing) =>
+      ui.scroll("verdict {hearings}", () => challenge_view.show_verdict(edit game, hearing))
     :closed => memo_view.show(game.resort)
   }
 }
