@@ -35,6 +35,7 @@ pub type Game { pub readonly resort: Resort, pub readonly scene: Scene, rng: ran
 
 pub fn Game.new(seed: u32) -> Game {
   claim result.scene is :complaint(_) and result.resort.ledger.rulings.is_empty()
+  claim result.resort.today is :monday
 
   var game = Game { resort: Resort.new(budget), scene: :closed, rng: random.new(seed) }
   game.call_next_guest()
@@ -52,6 +53,12 @@ pub fn Game.offer(edit self, remedy: Remedy) {
     @resort.has_settled(old @resort, guest, remedy) and @scene is :complaint(_) | :pool(_)
   } else {
     identical(self, old self)
+  }
+
+  // The morning ends with the day's last complaint, and no sooner.
+  claim if old @scene is :complaint(_) and remedy.price <= old @resort.ledger.funds {
+    (@scene is :pool(_))
+      == (@resort.stays.count(stay => stay.arrived == @resort.today) >= complaints_per_day)
   }
 
   // Stories spread when the morning ends, and only then.
@@ -98,6 +105,17 @@ pub fn Game.move_on(edit self) {
   // While a guest who's here knows that they were treated worse, someone comes to the desk.
   claim if old @scene is :pool(_) | :verdict(_) and not (old @resort).is_at_peace() {
     @scene is :challenge(story) and (old @resort).next_challenge() == story
+  }
+
+  // The evening goes on, or the very next morning begins, or it was Sunday and the week is over.
+  claim if old @scene is :pool(_) | :verdict(_) {
+    match @scene {
+      :challenge(story) =>
+        @resort.today == old @resort.today and (old @resort).next_challenge() == story
+      :complaint(_) => Int(@resort.today) == Int(old @resort.today) + 1
+      :closed => old @resort.today is :sunday and @resort.today is :sunday
+      :pool(_) | :verdict(_) => false
+    }
   }
 
   if @scene is not :pool(_) | :verdict(_) { return }
