@@ -227,6 +227,20 @@ pub spec fn Resort.is_at_peace(self) -> Bool {
   every told in @tellings { not (@is_here(told.listener) and @was_wronged(told)) }
 }
 
+// The listener got less than the story tells of, and either would win or has never lost.
+spec fn Resort.may_come_back(self, told: Telling) -> Bool {
+  price = @ledger.rulings[told.ruling].remedy.price
+  got_less = every ruling in @ledger.rulings {
+    ruling.guest != told.listener or ruling.remedy.price < price
+  }
+
+  has_lost = any hearing in @hearings {
+    hearing.guest == told.listener and hearing.verdict is :dismissed
+  }
+
+  got_less and (@was_wronged(told) or not has_lost)
+}
+
 fn Resort.is_envious(self, told: Telling) -> Bool {
   coveted = @ruling(told.ruling).remedy
   @ledger.rulings.all(
@@ -257,6 +271,9 @@ pub fn Resort.next_challenge(self) -> TellingId? {
   claim if result is some(story) {
     story < @tellings.size and @is_here(@tellings[story].listener)
   }
+
+  // Whoever comes got less than they cite, and once they've lost they only come back to win.
+  claim if result is some(story) { @may_come_back(@tellings[story]) }
 
   // Nobody is heard ahead of a guest who's owed something dearer.
   claim if result is some(story) {
