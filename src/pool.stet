@@ -9,13 +9,20 @@ const group_size = 3
 pub data Chat { guests: List<GuestId>, best_story: Telling? }
 
 // Everyone who's staying was at the pool, and nobody else was. Each of them now knows all that
-// anyone in their group knew before.
+// anyone in their group knew before, and no story passed between guests who weren't together.
 pub spec fn have_mingled(chats: [Chat], before: Resort, now: Resort) -> Bool {
   now.only_gossiped_since(before)
     and (every id: GuestId {
       now.is_here(id) == any chat in chats { chat.guests.has(id) }
     })
-    and every chat in chats { have_shared(chat.guests, before, now) }
+    and (every chat in chats { have_shared(chat.guests, before, now) })
+    and every at in before.tellings.size..now.tellings.size {
+      any chat in chats { is_within(now.tellings[at], chat.guests) }
+    }
+}
+
+spec fn is_within(told: Telling, group: [GuestId]) -> Bool {
+  group.has(told.teller) and group.has(told.listener)
 }
 
 pub fn mingle(edit resort: Resort, edit rng: random.Rng) -> List<Chat> {
@@ -30,6 +37,9 @@ pub fn mingle(edit resort: Resort, edit rng: random.Rng) -> List<Chat> {
     invariant resort.only_gossiped_since(old resort)
     invariant chats.size == at and every done, chat in chats { chat.guests == groups[done] }
     invariant every chat in chats { have_shared(chat.guests, old resort, resort) }
+    invariant every new in (old resort).tellings.size..resort.tellings.size {
+      any chat in chats { is_within(resort.tellings[new], chat.guests) }
+    }
 
     chats.push(swap_stories(edit resort, group))
   }
@@ -68,6 +78,9 @@ fn swap_stories(edit resort: Resort, group: [GuestId]) -> Chat {
   proved require every id in group { resort.is_here(id) }
   claim resort.only_gossiped_since(old resort)
   claim result.guests == group and have_shared(group, old resort, resort)
+  claim every new in (old resort).tellings.size..resort.tellings.size {
+    is_within(resort.tellings[new], group)
+  }
 
   first_new = resort.tellings.size
   for at, teller in group {
@@ -91,6 +104,9 @@ fn tell_all(edit resort: Resort, teller: GuestId, listener: GuestId) {
   proved require resort.is_here(teller) and resort.is_here(listener)
   claim resort.only_gossiped_since(old resort)
   claim has_told_all(teller, listener, old resort, resort)
+  claim every new in (old resort).tellings.size..resort.tellings.size {
+    resort.tellings[new].teller == teller and resort.tellings[new].listener == listener
+  }
 
   for ruling in 0..resort.ledger.rulings.size {
     invariant every done in 0..ruling {
