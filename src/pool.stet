@@ -88,9 +88,8 @@ fn swap_stories(edit resort: Resort, group: [GuestId]) -> Chat {
       every other in group { has_told_all(done, other, old resort, resort) }
     }
 
-    for next, listener in group {
+    for listener in group {
       invariant resort.only_gossiped_since(old resort)
-      invariant every other in group[..next] { has_told_all(teller, other, old resort, resort) }
 
       tell_all(edit resort, teller, listener)
     }
