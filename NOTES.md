@@ -3,10 +3,19 @@
 ## Open questions
 - **Earlier than what?** A guest may cite "a real earlier ruling". This is taken to mean earlier than
   the challenge, since "anyone treated worse" comes back. So Monday's guest can cite Tuesday's ruling.
+  But the spec also says that "later guests" cite a favor. If only they may, about one challenge in five
+  shouldn't happen.
 - **Does a guest who wins get the difference, or the whole remedy?** The whole remedy, at its listed
   price. What they had before isn't refunded.
 - **What if a challenge succeeds and the budget can't cover it?** Nothing is paid, and the guest
-  walks out and leaves a review with no stars.
+  walks out and leaves a review with no stars. That happens in nine weeks of ten to the scripted players
+  who weigh their offers. The guest could instead take the best remedy that's still affordable.
+- **Should an unfinished week get head office's verdict?** It does, by the rating so far. So the policy
+  page can say "You're fired" on Monday, and resigning after one happy guest earns the best ending. The
+  verdict could instead be kept for Sunday night.
+- **Should a guest bluff when they could win the same remedy?** They do, if they heard the bluff's story
+  first. They lose, and then come back and win, and giving in the first time costs a star. They could
+  instead cite the winning story first.
 
 ## Rules that must always hold
 1. Each remedy costs me exactly its listed price, and nothing else costs me anything.

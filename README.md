@@ -27,17 +27,21 @@ and at the end the game prints the policy that you accidentally created:
 | ↑, ↓ | Scroll |
 | `q` | Quit and print the policy. Before the week is over, `y` confirms |
 
-It's laid out for a terminal of at least 80 by 24. Nothing is saved.
+It's laid out for a terminal of at least 80 by 24, and won't start if its input or output is
+redirected. Nothing is saved.
 
 ## What's proved
 - Your funds are always the budget less the listed price of each remedy given, and never below zero.
 - An offer that you can afford is always accepted, and that very remedy is recorded for the guest at
   the desk. One that you can't afford changes nothing.
+- The week starts on Monday, skips no day, and doesn't close before Sunday evening. Each morning gives
+  way to the pool at its fifth complaint.
 - A guest is staying on as many days as they have nights, counting from their complaint. They only
   leave sooner if they win a challenge that you can't pay for.
 - Everyone who's staying is at the pool, and nobody else is. Each leaves knowing every ruling that
-  anyone in their group knew, and no story is ever forgotten. How the groups are made up, and that a
-  story stays within its group, are only tested.
+  anyone in their group knew, and no story is ever forgotten. A story only passes between two guests
+  who are in a group together. That the groups are twos and threes, with nobody in two of them, is only
+  tested.
 - A challenger is still staying, and cites a ruling that's already in the books, and that reached them
   by an unbroken chain of guests from the one who got it. No ruling is ever changed or withdrawn.
 - Your reply decides the challenge that's at the desk. It succeeds exactly when the guest's case is at
@@ -45,8 +49,9 @@ It's laid out for a terminal of at least 80 by 24. Nothing is saved.
   they cited, if you can pay for it, and can't collect on that story again. Any other challenge costs
   no money.
 - An evening doesn't end while a guest who's staying has heard of a ruling that they could win with.
-  Someone comes to the desk, and cites a remedy that's at least as dear. Who comes only to bluff is
-  only tested.
+  Someone comes to the desk, and cites a remedy that's at least as dear.
+- Whoever comes back got less than they cite, and once they've lost they only come back to win. How
+  close a case has to be for a bluff is only tested.
 - The policy's clauses are real rulings, and promise every possible case just what all your rulings
   do. Putting them in order and into words, and drawing the chart, are only tested.
 
@@ -56,6 +61,7 @@ which offer or reply. Nor do they say that the game never crashes, or that a wee
 ## What's only tested
 - **The screens and keys.** Whole weeks are played by random keys. The desk, the pool, the challenges
   and the verdicts are compared with the books word for word, and each key with what it then did.
+  On a short terminal, each scene and page is checked to open at its top.
 - **The printed policy.** Its clauses and chart are read back, and compared with the rulings for all
   140 cases, after each possible single ruling and after generated weeks. The screen shows the same text.
 - **Gaps and bluffs** are compared with plain accounts of their rules, for all 140 cases.
@@ -64,5 +70,5 @@ which offer or reply. Nor do they say that the game never crashes, or that a wee
   program. Scripted players check that minding your precedents beats simpler ways to play.
 
 ## What's checked as it runs
-That a stay is 1 to 7 nights, that a guest, a ruling or a story that's looked up exists, and that
-there's a name left for each new guest.
+That a guest, a ruling or a story that's looked up exists, and that there's a name left for each new
+guest.
