@@ -1,15 +1,6 @@
 # Notes
 
 ## Open questions
-- **Earlier than what?** A guest may cite "a real earlier ruling". This is taken to mean earlier than
-  the challenge, since "anyone treated worse" comes back. So Monday's guest can cite Tuesday's ruling.
-  But the spec also says that "later guests" cite a favor. If only they may, about one challenge in five
-  shouldn't happen.
-- **Does a guest who wins get the difference, or the whole remedy?** The whole remedy, at its listed
-  price. What they had before isn't refunded.
-- **What if a challenge succeeds and the budget can't cover it?** Nothing is paid, and the guest
-  walks out and leaves a review with no stars. That happens in nine weeks of ten to the scripted players
-  who weigh their offers. The guest could instead take the best remedy that's still affordable.
 - **Should an unfinished week get head office's verdict?** It does, by the rating so far. So the policy
   page can say "You're fired" on Monday, and resigning after one happy guest earns the best ending. The
   verdict could instead be kept for Sunday night.
@@ -29,7 +20,10 @@
 - A guest complains on the first day of their stay. They're at the pool, and can come back to the
   desk, on as many days as they have nights.
 - At the pool, guests fall into random groups of two or three, and share every ruling that they know of.
+- An "earlier" ruling is one that's earlier than the challenge, so Monday's guest may cite Tuesday's.
 - A guest cites the dearest remedy that they can, and among equals the one that they heard of first.
+- A winner costs the whole listed price, with no refund of what they had.
+- A winner who can't be paid walks out with no stars, and takes no cheaper remedy.
 - A challenge that's paid is a new ruling, and can be cited too. But the ruling behind it is always heard
   first, so that's the one that guests quote.
 - A guest whose case is one level short in all (two, if they're pushy) bluffs, until they've lost once.

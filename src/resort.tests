@@ -62,6 +62,13 @@ test "a guest comes back only once the story has reached them" {
   expect resort.next_challenge() is none
 }
 
+test "Monday's guest may cite Tuesday's ruling" {
+  var resort = Resort.new(500)
+  expect resort.settle(visitor("Ann"), :apology) and resort.start_next_day()
+  expect resort.settle(visitor("Bob"), :dinner) and resort.tell(bob, ann, 1)
+  expect resort.next_challenge() == 0 and resort.hear(0, :concede).verdict is :upheld
+}
+
 test "a guest cites the best that they've heard of" {
   var resort = three_guests()
   expect resort.tell(bob, cat, 1) and resort.tell(ann, cat, 0)
