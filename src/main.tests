@@ -20,6 +20,28 @@ test "resigning puts the terminal back and prints the policy" {
   expect Stdout.out.contains("§1  Breakfast for ")
 }
 
+// What's printed once these keys have ended the game and the screen has been put away.
+fn printed_after(keys: Str) -> Text {
+  run_as_written()
+  Env.arguments = ["--seed", "1"]
+  Stdin.after(1s, keys)
+  expect main() == 0
+  Stdout.out.utf8_lossy().cut_text("\x1b[?1049l").1 else panic("the screen wasn't put away")
+}
+
+test "resigning after one happy guest earns no ending" {
+  printed = printed_after("\r5qy")
+  expect printed.contains("\nRating: 5.0 stars. You resigned on Monday.\n\n")
+  expect not printed.contains("Head office")
+  expect printed.contains("§2  To everyone else, we are very sorry.")
+}
+
+test "the week isn't over until Sunday's pool has been left" {
+  (keys, ending) =
+    each(("qy", "You resigned on Sunday."), ("\rq", "You may keep your job, and your name tag."))
+  expect printed_after("\r33333".repeat(7) + keys).contains("\nRating: 3.8 stars. {ending}\n\n")
+}
+
 test "Ctrl-C isn't a success" {
   run_as_written()
   Stdin.after(1s, "\x03")

@@ -148,3 +148,11 @@ test "the week ends on the policy, which scrolls" {
   expect not screen_after(uneven).contains("NOT TO BE MENTIONED")
   expect screen_after(uneven + "\x1b[F").contains(", is owed ")
 }
+
+test "head office's verdict is on the screen on Sunday night, and not on Monday morning" {
+  expect screen_after("1p")
+    .contains("Rating so far: 1.0 stars. Head office decides on Sunday night.")
+  expect not screen_after("1p").contains("You're fired")
+  expect screen_after("33333\r".repeat(7))
+    .contains("Rating: 3.8 stars. You may keep your job, and your name tag.")
+}
