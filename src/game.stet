@@ -113,7 +113,9 @@ pub fn Game.move_on(edit self) {
       :challenge(story) =>
         @resort.today == old @resort.today and (old @resort).next_challenge() == story
       :complaint(_) => Int(@resort.today) == Int(old @resort.today) + 1
-      :closed => old @resort.today is :sunday and @resort.today is :sunday
+      :closed => old @resort.today is :sunday
+        and @resort.today is :sunday
+        and (old @resort).next_challenge() is none
       :pool(_) | :verdict(_) => false
     }
   }

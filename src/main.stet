@@ -9,6 +9,9 @@ import extra/term_ui as ui
 import ./memo
 import ./view { App }
 
+// Head office's verdict is only reached through these two, which keep it for a week that's over.
+claim never uses memo.fate except [memo.lines, memo.printout]
+
 // A guest services game in which every favor becomes a precedent.
 data Options {
   seed: u32?,  // the same seed and the same keys replay the same week
@@ -45,7 +48,7 @@ fn main() -> u8 {
 
   match ending {
     :quit => {
-      Console.print("{memo.text(app.game.resort)}\n\nTo try this week again, pass --seed {seed}.")
+      Console.print("{memo.printout(app.game)}\n\nTo try this week again, pass --seed {seed}.")
       0
     }
     :interrupted => 130  // as a shell reports Ctrl-C

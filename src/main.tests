@@ -67,7 +67,7 @@ test "--seed chooses the week" {
   expect main() == 0
   var same_week = copy App.new(4294967295).game
   same_week.offer(:free_night)
-  expect Stdout.out.contains(memo.text(same_week.resort))
+  expect Stdout.out.contains(memo.printout(same_week))
   expect Stdout.out.contains("pass --seed 4294967295.")
 }
 

@@ -1,6 +1,7 @@
 // The policy that the player created, written up as a memo.
 import unicode/wrapping
 import ./cases { Case, Inconvenience, Loyalty, Remedy, all_cases, max_nights }
+import ./game { Game }
 import ./ledger { Ruling }
 import ./policy
 import ./resort { Resort }
@@ -12,7 +13,21 @@ const label_width = 10
 
 pub type Line = heading(Text) | plain(Text) | chart_row(label: Text, cells: Text)
 
-pub fn lines(resort: Resort) -> List<Line> {
+// The memo for the screen.
+pub fn lines(game: Game) -> List<Line> {
+  claim if game.scene is not :closed { fate never called }
+
+  write_up(game.resort)
+}
+
+// The memo that's printed when the player leaves.
+pub fn printout(game: Game) -> Text {
+  claim if game.scene is not :closed { fate never called }
+
+  as_text(write_up(game.resort))
+}
+
+fn write_up(resort: Resort) -> List<Line> {
   if resort.stays.is_empty() {
     return [:plain("You made no rulings. It's the only safe policy.")]
   }
@@ -32,8 +47,8 @@ pub fn lines(resort: Resort) -> List<Line> {
   memo
 }
 
-pub fn text(resort: Resort) -> Text {
-  lines(resort)
+fn as_text(memo: [Line]) -> Text {
+  memo
     .map(line => match line {
       :heading(words) | :plain(words) => words
       :chart_row(label, cells) => label + cells

@@ -1,6 +1,8 @@
 import ./fixtures { middling, strongest, visitor, weakest }
 import ./guests { Guest }
-import ./screens { between, listing, words_of }
+import ./screens { between, listing, play_weeks, words_of }
+
+fn text(resort: Resort) -> Text { as_text(write_up(resort)) }
 
 test "the memo for a short week" {
   var resort = Resort.new(500)
@@ -60,6 +62,22 @@ test "the challenges lost are those that were upheld, whether or not they were p
   expect text(resort).contains("You spent $120 of $130 on 6 guests, and lost 2 of 5 challenges.")
   expect text(resort)
     .ends_with("AT THE POOL\nCat got an apology, is owed dinner, and has a lawyer.")
+}
+
+test "in every scene of a week, the rating is only so far, and to leave is to resign" {
+  for turn in play_weeks(2) {
+    // Each scene is checked once, at the key that leaves it.
+    if turn.after.scene == turn.game.scene { continue }
+    (shown, printed) = (as_text(lines(turn.game)), printout(turn.game))
+    if reviews.rating(turn.game.resort) is some(rating) {
+      day = turn.game.resort.today.title
+      expect shown.lines()[3]
+        == "Rating so far: {rating} stars. Head office decides on Sunday night."
+      expect printed.lines()[3] == "Rating: {rating} stars. You resigned on {day}."
+    } else {
+      expect shown == "You made no rulings. It's the only safe policy." and printed == shown
+    }
+  }
 }
 
 test fate {

@@ -1,13 +1,13 @@
 // The memo on the screen, with its chart in color.
 import extra/term_ui as ui
 import extra/tui { Color, Style }
+import ./game { Game }
 import ./memo
-import ./resort { Resort }
 import ./widgets { faint, run }
 
-pub fn show(resort: Resort) {
+pub fn show(game: Game) {
   ui.scroll("memo", () => ui.column(padding: (1, 0), () => {
-    for line in memo.lines(resort) { show_line(line) }
+    for line in memo.lines(game) { show_line(line) }
   }))
 
   ui.label("↑ ↓ scroll ", style: faint, align: :right)

@@ -6,7 +6,7 @@ test "the policy on the screen is the one that's printed, during the week and at
   (keys, is_over) = each(("g\r231".repeat(8) + "p", false), ("g\r231".repeat(100), true))
   var app = App.new(1), session = ui.Session.new((80, 120))
   shown = press(edit session, edit app, keys).lines().map(line => copy line.trim_end())
-  printed = memo.text(app.game.resort).lines().map(line => copy " {line}".trim_end())
+  printed = memo.printout(app.game).lines().map(line => copy " {line}".trim_end())
   expect (app.game.scene is :closed) == is_over
   expect shown[1..printed.size + 1] == printed
 }

@@ -21,7 +21,7 @@ pub fn show(edit app: App) {
   match app.page {
     :rules => ui.scroll("rules", () => rules_view.show())
     :scene => show_scene(edit app.game)
-    :draft_policy => memo_view.show(app.game.resort)
+    :draft_policy => memo_view.show(app.game)
   }
 
   page_keys(edit app)
@@ -40,7 +40,7 @@ fn show_scene(edit game: Game) {
       ui.scroll("challenge {hearings}", () => challenge_view.show_challenge(edit game, story))
     :verdict(hearing) =>
       ui.scroll("verdict {hearings}", () => challenge_view.show_verdict(edit game, hearing))
-    :closed => memo_view.show(game.resort)
+    :closed => memo_view.show(game)
   }
 }
 
