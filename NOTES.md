@@ -1,9 +1,6 @@
 # Notes
 
 ## Open questions
-- **Should an unfinished week get head office's verdict?** It does, by the rating so far. So the policy
-  page can say "You're fired" on Monday, and resigning after one happy guest earns the best ending. The
-  verdict could instead be kept for Sunday night.
 - **Should a guest bluff when they could win the same remedy?** They do, if they heard the bluff's story
   first. They lose, and then come back and win, and giving in the first time costs a star. They could
   instead cite the winning story first.
@@ -15,6 +12,7 @@
 4. I only lose a challenge to a guest whose case is at least as strong on every count, and who got less.
 5. A guest who's still here and hears that a case no stronger than theirs got more does come back.
 6. The printed policy says just what my rulings commit me to: no more, and no less.
+7. I get head office's verdict, on the screen or in print, only for a week that I played to its end.
 
 ## Other rules
 - A guest complains on the first day of their stay. They're at the pool, and can come back to the
@@ -36,4 +34,6 @@
 - A case's gap is the number of steps from the least that it's owed to the most that it can get without
   doing better than a guest whose case was as strong. Once no case has a gap, all complaints are random.
 - Where rulings contradict each other, the policy follows the more generous, and lists who got less.
+- The week ends when Sunday's pool and last verdict have been left. Until then the policy page gives the
+  rating so far, and a player who resigns is told their rating and the day that they resigned.
 - Running out of money doesn't end the week. Ctrl-C ends it at once, and prints no policy.

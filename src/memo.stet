@@ -13,27 +13,30 @@ const label_width = 10
 
 pub type Line = heading(Text) | plain(Text) | chart_row(label: Text, cells: Text)
 
+// Where the player stands with head office.
+type Standing = at_work | resigned | finished
+
 // The memo for the screen.
 pub fn lines(game: Game) -> List<Line> {
   claim if game.scene is not :closed { fate never called }
 
-  write_up(game.resort)
+  write_up(game.resort, if game.scene is :closed { :finished } else { :at_work })
 }
 
 // The memo that's printed when the player leaves.
 pub fn printout(game: Game) -> Text {
   claim if game.scene is not :closed { fate never called }
 
-  as_text(write_up(game.resort))
+  as_text(write_up(game.resort, if game.scene is :closed { :finished } else { :resigned }))
 }
 
-fn write_up(resort: Resort) -> List<Line> {
+fn write_up(resort: Resort, standing: Standing) -> List<Line> {
   if resort.stays.is_empty() {
     return [:plain("You made no rulings. It's the only safe policy.")]
   }
 
   sections: List<List<Line>> = [
-    summary(resort),
+    summary(resort, standing),
     entitlements(resort),
     chart(resort.ledger.rulings),
     secrets(resort),
@@ -63,14 +66,20 @@ fn paragraph(words: Str, lead: Str = "") -> List<Line> {
   List.filled_by(rows.size, at => Line.plain("{if at == 0 { lead } else { indent }}{rows[at]}"))
 }
 
-fn summary(resort: Resort) -> List<Line> {
+fn summary(resort: Resort, standing: Standing) -> List<Line> {
   rating = reviews.rating(resort) else panic("there has been a guest")
   ledger = resort.ledger
   lost = resort.hearings.count(hearing => hearing.verdict is not :dismissed)
   spent = "${(ledger.budget - ledger.funds).with_commas()} of ${ledger.budget.with_commas()}"
+  appraisal = match standing {
+    :at_work => "Rating so far: {rating} stars. Head office decides on Sunday night."
+    :resigned => "Rating: {rating} stars. You resigned on {resort.today.title}."
+    :finished => "Rating: {rating} stars. {fate(rating.tenths)}"
+  }
+
   paragraph(
     "You spent {spent} on {resort.stays.size.with_noun("guest")}, and lost {lost} of {resort.hearings.size.with_noun("challenge")}."
-  ) + paragraph("Rating: {rating} stars. {fate(rating.tenths)}")
+  ) + paragraph(appraisal)
 }
 
 table fate(tenths: Int) -> Str {

@@ -2,7 +2,8 @@ import ./fixtures { middling, strongest, visitor, weakest }
 import ./guests { Guest }
 import ./screens { between, listing, play_weeks, words_of }
 
-fn text(resort: Resort) -> Text { as_text(write_up(resort)) }
+// The memo for a week that ended with these books.
+fn text(resort: Resort) -> Text { as_text(write_up(resort, :finished)) }
 
 test "the memo for a short week" {
   var resort = Resort.new(500)
