@@ -1,5 +1,6 @@
 import ./resort { Reply, Verdict }
-import ./screens { listing, meters, play_weeks, star_row, words_of }
+import ./screens { listing, meters, play_weeks, press, star_row, words_of }
+import ./view { App }
 
 // What a challenger should say and show, going by the books as they were before the verdict.
 fn expected_challenge(resort: Resort, story: TellingId) -> Text {
@@ -136,4 +137,14 @@ test "a verdict follows from the cases that the player read, and charges the pri
   }
 
   expect aftermaths.size == 6
+}
+
+test "Prof. Ito cites the upgrade that wins, and not the one that was heard of first" {
+  var app = App.new(135), session = ui.Session.new((80, 24))
+  challenge = press(edit session, edit app, "\r42443\r23254\r")
+  expect challenge.contains("Prof. Ito is back")
+  expect challenge.contains("But you gave Rev. Mbeki an upgrade on Monday!")
+  verdict = press(edit session, edit app, "g")
+  expect verdict.contains("UPHELD.") and verdict.contains("$1,555 left")
+  expect verdict.contains("Their review now: ★★★★☆")
 }
