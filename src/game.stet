@@ -26,6 +26,15 @@ pub type Game { pub readonly resort: Resort, pub readonly scene: Scene, rng: ran
   claim if @scene is :challenge(story) {
     @resort.tellings.get(story) is some(told) and @resort.is_here(told.listener)
   }
+  // They aren't bluffing for a remedy that they could win.
+  claim if @scene is :challenge(story) {
+    @resort.tellings.get(story) is some(told) and not @resort.is_needless_bluff(told)
+  }
+  // So nobody loses a challenge for a remedy that another ruling would have won them.
+  claim if @scene is :verdict(hearing) and hearing.verdict is :dismissed {
+    @resort.tellings.get(hearing.story) is some(told)
+      and not @resort.could_win(hearing.guest, @resort.ledger.rulings[told.ruling].remedy)
+  }
   // Neither a day nor the week ends while a guest who's here knows that they were treated worse.
   claim every method {
     if @resort.today != old @resort.today or (@scene is :closed and old @scene is not :closed) {

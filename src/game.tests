@@ -94,6 +94,9 @@ test "any week follows the spec" (seed: u32, offers: [Remedy; 35], reply: Reply)
         expect known[id].has(told.ruling) and last_day[id] >= today
         (cited, price) = rulings[told.ruling]
         wins = is_as_strong(cases[id], cited) and best_price[id] < price
+        could_win = best_price[id] < price
+          and known[id].any(at => is_as_strong(cases[id], rulings[at].0) and rulings[at].1 == price)
+        expect wins == could_win
         game.reply(reply)
         expect game.scene is :verdict(hearing) and (hearing.verdict is not :dismissed) == wins
         if wins and spent + price <= budget {

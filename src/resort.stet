@@ -227,6 +227,18 @@ pub spec fn Resort.is_at_peace(self) -> Bool {
   every told in @tellings { not (@is_here(told.listener) and @was_wronged(told)) }
 }
 
+// Some ruling that the guest has heard of would win them this remedy.
+pub spec fn Resort.could_win(self, id: GuestId, remedy: Remedy) -> Bool {
+  any told in @tellings {
+    told.listener == id and @ledger.rulings[told.ruling].remedy == remedy and @was_wronged(told)
+  }
+}
+
+// The listener would lose with this story, though they could win the remedy that it tells of.
+pub spec fn Resort.is_needless_bluff(self, told: Telling) -> Bool {
+  not @was_wronged(told) and @could_win(told.listener, @ledger.rulings[told.ruling].remedy)
+}
+
 // The listener got less than the story tells of, and either would win or has never lost.
 spec fn Resort.may_come_back(self, told: Telling) -> Bool {
   price = @ledger.rulings[told.ruling].remedy.price
@@ -274,6 +286,9 @@ pub fn Resort.next_challenge(self) -> TellingId? {
 
   // Whoever comes got less than they cite, and once they've lost they only come back to win.
   claim if result is some(story) { @may_come_back(@tellings[story]) }
+
+  // Nobody bluffs for a remedy that they could win.
+  claim if result is some(story) { not @is_needless_bluff(@tellings[story]) }
 
   // Nobody is heard ahead of a guest who's owed something dearer.
   claim if result is some(story) {
