@@ -1,9 +1,7 @@
 # Notes
 
 ## Open questions
-- **Should a guest bluff when they could win the same remedy?** They do, if they heard the bluff's story
-  first. They lose, and then come back and win, and giving in the first time costs a star. They could
-  instead cite the winning story first.
+None.
 
 ## Rules that must always hold
 1. Each remedy costs me exactly its listed price, and nothing else costs me anything.
@@ -13,6 +11,7 @@
 5. A guest who's still here and hears that a case no stronger than theirs got more does come back.
 6. The printed policy says just what my rulings commit me to: no more, and no less.
 7. I get head office's verdict, on the screen or in print, only for a week that I played to its end.
+8. A guest never loses a challenge for a remedy that another ruling they've heard would have won them.
 
 ## Other rules
 - A guest complains on the first day of their stay. They're at the pool, and can come back to the
@@ -25,7 +24,8 @@
 - A challenge that's paid is a new ruling, and can be cited too. But the ruling behind it is always heard
   first, so that's the one that guests quote.
 - A guest whose case is one level short in all (two, if they're pushy) bluffs, until they've lost once.
-  Mild guests never bluff.
+  Mild guests never bluff. Nobody bluffs for a remedy that a ruling they've heard would win them, but they
+  may for a dearer one.
 - The player's reply never changes a verdict, so giving in to a bluff pays nothing.
 - A guest gives 5 stars for the remedy that they hoped for or better, and 3, 2 or 1 as it falls short.
   Their hope depends on their case and their temper. An influencer's review counts three times.

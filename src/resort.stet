@@ -266,7 +266,14 @@ fn Resort.would_win(self, told: Telling) -> Bool {
   @guest(told.listener).case.is_at_least(@ruling(told.ruling).case) and @is_envious(told)
 }
 
-// A guest whose case is nearly as strong tries their luck, until they've lost once.
+fn Resort.has_winning_story(self, id: GuestId, remedy: Remedy) -> Bool {
+  @tellings.any(
+    told => told.listener == id and @ruling(told.ruling).remedy == remedy and @would_win(told)
+  )
+}
+
+// A guest whose case is nearly as strong tries their luck, until they've lost once, but not for a
+// remedy that they could win.
 fn Resort.would_bluff(self, told: Telling) -> Bool {
   guest = @guest(told.listener)
   guest.case.shortfall(@ruling(told.ruling).case) <= guest.temper.nerve
@@ -274,6 +281,7 @@ fn Resort.would_bluff(self, told: Telling) -> Bool {
     and not @hearings.any(
       hearing => hearing.guest == told.listener and hearing.verdict is :dismissed
     )
+    and not @has_winning_story(told.listener, @ruling(told.ruling).remedy)
 }
 
 // The story that next brings a guest back to the desk. The dearest remedy goes first, so that a

@@ -138,6 +138,28 @@ test "a guest who has won a challenge may still bluff" {
   expect resort.tell(dee, bob, 4) and resort.next_challenge() == 1
 }
 
+test "a guest who could win dinner only bluffs for something dearer" {
+  (coveted, first) = each((Remedy.breakfast, 1), (Remedy.dinner, 1), (Remedy.upgrade, 0))
+  var resort = three_guests()
+  dee = resort.stays.size
+  expect resort.settle(visitor("Dee", Case { ..middling, nights: 4 }), coveted)
+  expect resort.tell(dee, cat, 3) and resort.next_challenge() == 0
+  expect resort.tell(ann, cat, 0) and resort.next_challenge() == first
+}
+
+test "a winning story keeps its own place in line, and doesn't take that of the bluff" {
+  var resort = three_guests()
+  dee = resort.stays.size
+  expect resort.settle(visitor("Dee", Case { ..middling, nights: 4 }), :dinner)
+  expect resort.tell(dee, bob, 3) and resort.tell(ann, cat, 0) and resort.next_challenge() == 0
+  expect resort.tell(ann, bob, 0)
+  for story in [1, 2] {
+    expect resort.next_challenge() == story and resort.hear(story, :concede).verdict is :upheld
+  }
+
+  expect resort.next_challenge() is none
+}
+
 test "the verdict follows the rule, whatever the reply" (
   own: Case,
   had: Remedy,
