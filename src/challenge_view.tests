@@ -1,5 +1,5 @@
 import ./resort { Reply, Verdict }
-import ./screens { listing, meters, play_weeks, press, star_row, words_of }
+import ./screens { between, listing, meters, play_weeks, press, star_row, words_of }
 import ./view { App }
 
 // What a challenger should say and show, going by the books as they were before the verdict.
@@ -147,4 +147,13 @@ test "Prof. Ito cites the upgrade that wins, and not the one that was heard of f
   verdict = press(edit session, edit app, "g")
   expect verdict.contains("UPHELD.") and verdict.contains("$1,555 left")
   expect verdict.contains("Their review now: ★★★★☆")
+}
+
+test "Mr. Underhill will remember a star that his one-star review can't show" {
+  (key, review) = each(("g", "★☆☆☆☆ (as low as it goes, but they'll remember)"), ("i", "★☆☆☆☆"))
+  var app = App.new(1), session = ui.Session.new((80, 24))
+  challenge = press(edit session, edit app, "\r13555\r")
+  expect challenge.contains("Mr. Underhill is back") and challenge.contains("Mrs. Finch dinner")
+  verdict = press(edit session, edit app, key)
+  expect verdict.contains("DISMISSED.") and between(verdict, "Their review now: ", "│") == review
 }
