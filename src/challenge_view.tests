@@ -97,8 +97,11 @@ table expected_aftermath(verdict: Verdict, key: Char, is_true_excuse: Bool) -> S
   :dismissed | _   | false => "That isn't the excuse you gave, and they take off a star."
 }
 
+// How many stars the manager's words say are taken.
+fn stars_said_to_go(ending: Str) -> Int { ending.count("a star") + ending.count("and another") }
+
 test "a verdict follows from the cases that the player read, and charges the price that it names" {
-  var aftermaths = Set<Text>()
+  var aftermaths = Set<Text>(), taken_so_far = Map<Size, Int>(), at_one_star = Set<(Int, Int)>()
   turns = play_weeks(8)
   for at, turn in turns {
     (:challenge(story), :verdict(hearing)) = (turn.game.scene, turn.after.scene) else continue
@@ -126,17 +129,27 @@ test "a verdict follows from the cases that the player read, and charges the pri
     ending = expected_aftermath(verdict, turn.key, excuses.any(each => each.0 == turn.key))
     aftermaths.add(ending)
     expect turn.after.resort.ledger.funds == resort.ledger.funds - charge
+
+    // If the review falls by less than the manager says, the screen has to account for the rest.
+    if resort.hearings.is_empty() { taken_so_far.clear() }
+    edit earlier = taken_so_far.get_or_insert(hearing.guest, 0)
+    (said, stars) = (stars_said_to_go(ending), reviews.stars(turn.after.resort, hearing.guest))
+    fall = max(guest.stars_for(turn.after.resort.received(hearing.guest)) - earlier, 1) - stars
+    earlier += said
+    remark = if fall < said { " (as low as it goes, but they'll remember)" } else { "" }
+    if stars == 1 { at_one_star.add((said, fall)) }
     expect turns[at + 1].body == words_of("""
       {expected_challenge(resort, story)}
       The manager rules
       {words}
       {ending}
-      Their review now: {star_row(reviews.stars(turn.after.resort, hearing.guest))}
+      Their review now: {star_row(stars)}{remark}
       enter next  p policy so far  ? rules  q resign
       """)
   }
 
   expect aftermaths.size == 6
+  expect at_one_star.has_all(Set.of([(0, 0), (1, 0), (1, 1), (2, 0), (2, 1), (2, 2)]))
 }
 
 test "Prof. Ito cites the upgrade that wins, and not the one that was heard of first" {
