@@ -30,7 +30,8 @@ None.
 - A guest gives 5 stars for the remedy that they hoped for or better, and 3, 2 or 1 as it falls short.
   Their hope depends on their case and their temper. An influencer's review counts three times.
 - A guest takes off a star for each challenge that they win, and one for each wrong reply, but never
-  goes below 1 unless they walk out.
+  goes below 1 unless they walk out. A star that this minimum hides still counts if they later win
+  something better, and the verdict that takes it says that they'll remember. A walkout doesn't say so.
 - A case's gap is the number of steps from the least that it's owed to the most that it can get without
   doing better than a guest whose case was as strong. Once no case has a gap, all complaints are random.
 - Where rulings contradict each other, the policy follows the more generous, and lists who got less.

@@ -27,7 +27,7 @@ pub fn show_verdict(edit game: Game, hearing: Hearing) {
     style = if hearing.verdict is :dismissed { good } else { bad }
     ui.text(decision(game.resort, hearing), style: Style { ..style, bold: true })
     ui.text(aftermath(game.resort, hearing))
-    ui.styled_text([run("Their review now: "), star_run(reviews.stars(game.resort, hearing.guest))])
+    review_row(game.resort, hearing)
   })
 
   if ui.is_pressed(:enter, help: "next") { game.move_on() }
@@ -79,6 +79,20 @@ fn show_cases(resort: Resort, story: TellingId, had: Remedy) {
 
 fn comparison_row(title: Str, own: Str, cited: Str, style: Style = Style {}) {
   ui.label(title.pad_end(16) + own.pad_end(21) + cited, style: style)
+}
+
+fn review_row(resort: Resort, hearing: Hearing) {
+  remark = if reviews.hides_lost_star(resort, hearing) {
+    " (as low as it goes, but they'll remember)"
+  } else {
+    ""
+  }
+
+  ui.styled_text([
+    run("Their review now: "),
+    star_run(reviews.stars(resort, hearing.guest)),
+    run(remark),
+  ])
 }
 
 fn decision(resort: Resort, hearing: Hearing) -> Text {

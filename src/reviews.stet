@@ -4,11 +4,25 @@ import ./ledger { GuestId }
 import ./resort { Hearing, Resort }
 
 // One star is the worst review, except from a guest who walked out.
+const min_stars = 1
+
 pub fn stars(resort: Resort, id: GuestId) -> Stars {
   if resort.has_walked_out(id) { return 0 }
+  max(stars_earned(resort, id), min_stars)
+}
+
+// Whether the minimum hides any star that this hearing took. It has to be the guest's latest.
+pub fn hides_lost_star(resort: Resort, hearing: Hearing) -> Bool {
+  hearing.verdict is not :unpaid
+    and stars_lost(resort, hearing) > 0
+    and stars_earned(resort, hearing.guest) < min_stars
+}
+
+// What the review would be if it had no minimum.
+fn stars_earned(resort: Resort, id: GuestId) -> Int {
   hearings = resort.hearings.filter(hearing => hearing.guest == id)
   lost = hearings.sum(hearing => stars_lost(resort, hearing))
-  max(resort.guest(id).stars_for(resort.received(id)) - lost, 1)
+  resort.guest(id).stars_for(resort.received(id)) - lost
 }
 
 fn stars_lost(resort: Resort, hearing: Hearing) -> Size {

@@ -50,6 +50,20 @@ test "stars come off for each challenge, down to one, and only from the guest wh
   }
 }
 
+test "a star that the minimum hid still counts when the guest wins something better" {
+  // With the smaller budget, Bob walks out instead.
+  (budget, reply, expected) =
+    each((170 + 110, Reply.concede, 3), (170, Reply.distinguish(:stay), 0))
+  var resort = Resort.new(budget)
+  expect resort.settle(visitor("Bob", temper: :pushy), :apology) and stars(resort, 0) == 1
+  expect resort.settle(visitor("Cat", Case { ..middling, nights: 4 }), :dinner)
+  expect resort.settle(visitor("Ann"), :upgrade) and resort.tell(1, 0, 1) and resort.tell(2, 0, 2)
+  bluff = resort.hear(0, :concede)
+  expect stars(resort, 0) == 1 and hides_lost_star(resort, bluff)
+  win = resort.hear(1, reply)
+  expect stars(resort, 0) == expected and not hides_lost_star(resort, win)
+}
+
 test "a guest who walked out still counts in the rating" {
   var resort = Resort.new(60)
   expect resort.settle(visitor("Ann"), :dinner) and resort.settle(visitor("Bob"), :apology)
