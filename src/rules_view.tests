@@ -1,0 +1,15 @@
+import ./screens { between, press, words_of }
+import ./view { App }
+
+fn opening_page() -> Text {
+  var app = App.new(1), session = ui.Session.new((80, 24))
+  press(edit session, edit app, "")
+}
+
+test "the opening page warns of walkouts, and fits 80 by 24 without scrolling" {
+  page = opening_page()
+  expect between(words_of(page), "Evening", "Sunday")
+    .contains("If they win and you can't pay, they walk out and leave no stars.")
+  expect page.contains("Head office writes down your policy.")
+  expect page.contains("╭") and page.contains("╰")
+}
