@@ -1,3 +1,4 @@
+import ./resort { Verdict }
 import ./screens { between, press, words_of }
 import ./view { App }
 
@@ -12,4 +13,15 @@ test "the opening page warns of walkouts, and fits 80 by 24 without scrolling" {
     .contains("If they win and you can't pay, they walk out and leave no stars.")
   expect page.contains("Head office writes down your policy.")
   expect page.contains("╭") and page.contains("╰")
+}
+
+// A new kind of verdict needs a row here, and so some words on the page.
+table words_for(verdict: Verdict) -> Str {
+  :upheld    => "you pay for the same remedy in full, and lose a star"
+  :unpaid    => "they walk out and leave no stars"
+  :dismissed => "If it's weaker on any count"
+}
+
+test "the rules cover every way that a challenge can end" {
+  expect words_of(opening_page()).contains(words_for(each(Verdict.all)))
 }
