@@ -19,7 +19,7 @@ pub fn show() {
     )
     rule(
       "Evening",
-      "They come back, quoting you. If their case is at least as strong on every count and they got less, you pay for the same remedy in full, and lose a star. If it's weaker on any count, say which.",
+      "They come back, quoting you. If their case is at least as strong on every count and they got less, you pay for the same remedy in full, and lose a star. If it's weaker on any count, say which. If they win and you can't pay, they walk out and leave no stars.",
     )
     rule("Sunday", "Head office writes down your policy.")
   })
