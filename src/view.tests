@@ -156,3 +156,7 @@ test "head office's verdict is on the screen on Sunday night, and not on Monday 
   expect screen_after("33333\r".repeat(7))
     .contains("Rating: 3.8 stars. You may keep your job, and your name tag.")
 }
+
+test "with no favors granted, the only clause is sorry to everyone" {
+  expect screen_after("1p").contains("§1  To everyone, we are very sorry.")
+}
