@@ -153,6 +153,12 @@ fn dearest_citable(resort: Resort, case: Case) -> Remedy {
   Remedy.all[citable.map(ruling => Int(ruling.remedy)).max() else 0]
 }
 
+table closing_clause(is_anyone_favored: Bool, is_anyone_left_out: Bool) -> Str {
+  _     | false => "An apology is no longer enough for anyone."
+  true  | true  => "To everyone else, we are very sorry."
+  false | true  => "To everyone, we are very sorry."
+}
+
 // Reads the memo back, and compares what it promises each case with what the rulings do.
 fn expect_faithful_memo(resort: Resort) {
   memo = text(resort)
@@ -167,7 +173,8 @@ fn expect_faithful_memo(resort: Resort) {
     if due is :apology { is_anyone_left_out = true }
   }
 
-  expect memo.contains("To everyone else, we are very sorry.") == is_anyone_left_out
+  closing = closing_clause(not promises.is_empty(), is_anyone_left_out)
+  expect clauses[clauses.size - 1] == "{clauses.size} {closing}"
   for promise in promises {
     expect resort.ledger.rulings.any(ruling => {
       guest = resort.stays[ruling.guest].guest
