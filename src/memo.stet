@@ -99,7 +99,9 @@ fn entitlements(resort: Resort) -> List<Line> {
     section += paragraph("See {guest.name}, {clause.day.title}: “{guest.complaint}”", "      ")
   }
 
-  rest = if all_cases.any(case => policy.owed(favors, case) is :apology) {
+  rest = if favors.is_empty() {
+    "To everyone, we are very sorry."
+  } else if all_cases.any(case => policy.owed(favors, case) is :apology) {
     "To everyone else, we are very sorry."
   } else {
     "An apology is no longer enough for anyone."
