@@ -55,9 +55,21 @@ test "the terminal is put back after SIGTERM" {
   expect Terminal.mode is :normal and Signals.exit_signal == :term
 }
 
-test "it says so if there's no terminal" {
-  Terminal.attached = false
-  expect main() == 1 and Log.lines.any(line => line.contains("can't use the terminal"))
+test "it says so if there's no terminal, for its input, its output or both" {
+  run_as_written()
+  Terminal.attached = each(true, false)
+  (piped_input, piped_output) = (each(true, false), each(true, false))
+  Terminal.has_piped_input = piped_input
+  Terminal.has_piped_output = piped_output
+  Stdin.after(1s, "qy")
+  if Terminal.attached and not piped_input and not piped_output {
+    expect main() == 0
+  } else {
+    expect main() == 1 and Stdout.out.is_empty()
+    expect Log.lines == [
+      "but-you-gave-them-one: can't use the terminal: there's no terminal to read keys from or to draw on",
+    ]
+  }
 }
 
 test "--seed chooses the week" {
