@@ -25,7 +25,7 @@ and at the end the game prints the policy that you accidentally created:
 | Enter | Go on |
 | `p`, `?` | See the policy so far, or the rules |
 | ↑, ↓ | Scroll |
-| `q` | Quit and print the policy. Before the week is over, `y` confirms |
+| `q` | Quit and print the policy. Before the week is over, that's resigning: `y` confirms, and head office gives no verdict |
 
 It's laid out for a terminal of at least 80 by 24, and won't start if its input or output is
 redirected. Nothing is saved.
@@ -34,8 +34,10 @@ redirected. Nothing is saved.
 - Your funds are always the budget less the listed price of each remedy given, and never below zero.
 - An offer that you can afford is always accepted, and that very remedy is recorded for the guest at
   the desk. One that you can't afford changes nothing.
-- The week starts on Monday, skips no day, and doesn't close before Sunday evening. Each morning gives
-  way to the pool at its fifth complaint.
+- The week starts on Monday, skips no day, and doesn't close until you've left Sunday's pool and last
+  verdict. Each morning gives way to the pool at its fifth complaint.
+- Head office chooses no ending, for the screen or for print, until the week has closed. Which ending
+  you then get, and what you're told before that, are only tested.
 - A guest is staying on as many days as they have nights, counting from their complaint. They only
   leave sooner if they win a challenge that you can't pay for.
 - Everyone who's staying is at the pool, and nobody else is. Each leaves knowing every ruling that
@@ -52,6 +54,8 @@ redirected. Nothing is saved.
   Someone comes to the desk, and cites a remedy that's at least as dear.
 - Whoever comes back got less than they cite, and once they've lost they only come back to win. How
   close a case has to be for a bluff is only tested.
+- A guest never loses a challenge for a remedy that another ruling they've heard would have won them.
+  That they may still bluff for a dearer one, and who goes first among equals, are only tested.
 - The policy's clauses are real rulings, and promise every possible case just what all your rulings
   do. Putting them in order and into words, and drawing the chart, are only tested.
 
@@ -61,11 +65,17 @@ which offer or reply. Nor do they say that the game never crashes, or that a wee
 ## What's only tested
 - **The screens and keys.** Whole weeks are played by random keys. The desk, the pool, the challenges
   and the verdicts are compared with the books word for word, and each key with what it then did.
-  On a short terminal, each scene and page is checked to open at its top.
+  On a short terminal, each scene and page is checked to open at its top. The rules page is checked to
+  fit, and to cover each way that a challenge can end.
 - **The printed policy.** Its clauses and chart are read back, and compared with the rulings for all
-  140 cases, after each possible single ruling and after generated weeks. The screen shows the same text.
+  140 cases, after each possible single ruling and after generated weeks. The screen shows the same text,
+  except that only the printout says that you resigned.
 - **Gaps and bluffs** are compared with plain accounts of their rules, for all 140 cases.
-- **The amounts on the price list, the reviews and the rating** are checked on examples.
+- **The amounts on the price list, the reviews and the rating** are checked on examples. Over whole
+  weeks, a verdict is checked to say that they'll remember just when it takes more stars than the review
+  can lose.
+- **Starting without a terminal** is tried for input, output and both, and piped input in the built
+  program too.
 - **Whole weeks** are checked against a separate account of the rules, and one is played in the built
   program. Scripted players check that minding your precedents beats simpler ways to play.
 
