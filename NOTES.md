@@ -12,11 +12,26 @@ None.
 6. The printed policy says just what my rulings commit me to: no more, and no less.
 7. I get head office's verdict, on the screen or in print, only for a week that I played to its end.
 8. A guest never loses a challenge for a remedy that another ruling they've heard would have won them.
+9. The forecast when I press Enter is exact. The guests it names win that evening, for those remedies and
+   citing those rulings, and nobody else wins.
+10. No story passes between boat and shore that afternoon, and I never send more than two guests in a day or
+    seven in a week.
+11. If no boat sails, a seed and keys give the same guests, groups and verdicts as they did before there was a
+    boat, whoever I put aboard and took off.
 
 ## Other rules
 - A guest complains on the first day of their stay. They're at the pool, and can come back to the
   desk, on as many days as they have nights.
-- At the pool, guests fall into random groups of two or three, and share every ruling that they know of.
+- At the pool, guests fall into random groups of two or three. When the player leaves it, they share every
+  ruling that they know of with those of their group who are ashore, or with the other passenger.
+- The Boat group is only listed while someone is aboard. A selected passenger is bracketed in their own place
+  in the list, and not under Boat. The heads in the water are those of the guests ashore.
+- A refusal to board stays on the card until the selection moves or the pool is left.
+- Reading the policy or the rules keeps the selection and the passengers. Resigning at the pool sails no boat.
+- A guest knows their own rulings, including those that they won, and the ones that they've been told. Someone
+  who has walked out isn't staying, so they keep no ruling from being forgotten.
+- "Nobody here remembers" appears when a forgotten ruling is dearer than any remembered one that the guest
+  could cite, even if the desk can't afford it.
 - An "earlier" ruling is one that's earlier than the challenge, so Monday's guest may cite Tuesday's.
 - A guest cites the dearest remedy that they can, and among equals the one that they heard of first.
 - A winner costs the whole listed price, with no refund of what they had.
