@@ -1,3 +1,5 @@
+import codec
+import sha256
 import ./cases { Count }
 import ./reviews
 
@@ -179,4 +181,35 @@ test "minding the precedents earns four stars, and beats the simpler ways to pla
   expect Player.lawyer.median_rating() > Player.thrifty.median_rating()
   expect Player.pleaser.median_rating() < 40
   for remedy in Remedy.all { expect Player.flat(remedy).median_rating() < 40 }
+}
+
+// Every guest, group and verdict of a week in which the offers are random.
+fn transcript(seed: u32) -> Text {
+  var game = Game.new(seed), rng = random.new(seed), lines = List<Text>()
+  loop {
+    match copy game.scene {
+      :complaint(guest) => {
+        lines.push("{guest.name} {guest.complaint} {guest.case} {guest.temper}")
+        game.offer(Remedy.all[rng.below(Remedy.all.size)])
+      }
+      :pool(chats) => {
+        lines.push("{chats.map(chat => chat.guests)}")
+        game.move_on()
+      }
+      :challenge(_) => game.reply(:concede)
+      :verdict(hearing) => {
+        ruling = game.resort.tellings[hearing.story].ruling
+        lines.push("{ruling} {game.resort.route(hearing.story)} {hearing.verdict}")
+        game.move_on()
+      }
+      :closed => return lines.join("\n")
+    }
+  }
+}
+
+// Players pass seeds on. This digest was recorded before the pool had a forecast or a boat.
+test "a seed gives the guests, groups and verdicts that it always has" {
+  weeks = List.filled_by(40, seed => transcript(u32(seed))).join("\n")
+  expect codec.hex(sha256.sha256(weeks))
+    == "4cfcce5734ab3eaf69f492fc4f4a043963e814c75c32ab5e6b8490eb73febf1a"
 }
