@@ -4,7 +4,7 @@ import ./cases { Case, Remedy, all_cases }
 import ./cast
 import ./guests { Guest }
 import ./policy
-import ./pool { Chat }
+import ./pool { Afternoon, Outcome }
 import ./resort { Hearing, Reply, Resort, TellingId }
 
 // With much less, dinner for everyone is as good as any plan. With much more, nobody need be
@@ -15,13 +15,14 @@ pub const complaints_per_day = 5
 // A day is a morning of complaints, an afternoon at the pool and an evening of challenges.
 pub type Scene =
   | complaint(Guest)
-  | pool(List<Chat>)
+  | pool(Afternoon)
   | challenge(TellingId)
   | verdict(Hearing)
   | closed
 
 pub type Game { pub readonly resort: Resort, pub readonly scene: Scene, rng: random.Rng }
   claim @resort.ledger.budget == budget
+  claim if @scene is :pool(afternoon) { afternoon.has_everyone(@resort) }
   // The guest who's challenging is still here, and was told the story that they cite.
   claim if @scene is :challenge(story) {
     @resort.tellings.get(story) is some(told) and @resort.is_here(told.listener)
@@ -38,7 +39,7 @@ pub type Game { pub readonly resort: Resort, pub readonly scene: Scene, rng: ran
   // Neither a day nor the week ends while a guest who's here knows that they were treated worse.
   claim every method {
     if @resort.today != old @resort.today or (@scene is :closed and old @scene is not :closed) {
-      (old @resort).is_at_peace()
+      (old self).evening().is_at_peace()
     }
   }
 
@@ -70,23 +71,15 @@ pub fn Game.offer(edit self, remedy: Remedy) {
       == (@resort.stays.count(stay => stay.arrived == @resort.today) >= complaints_per_day)
   }
 
-  // Stories spread when the morning ends, and only then.
-  claim if old @scene is :complaint(guest) and @scene is :pool(chats) {
-    any noon: Resort {
-      noon.has_settled(old @resort, guest, remedy)
-        and noon.tellings == old @resort.tellings
-        and pool.have_mingled(chats, noon, @resort)
-    }
-  } else {
-    @resort.tellings == old @resort.tellings
-  }
+  // No story passes at the desk, or as the pool opens.
+  claim @resort.tellings == old @resort.tellings
 
   :complaint(guest) = @scene else return
   if not @resort.settle(guest, remedy) { return }
   if @settled_today() < complaints_per_day {
     @call_next_guest()
   } else {
-    @scene = :pool(pool.mingle(edit @resort, edit @rng))
+    @scene = :pool(pool.gather(@resort, edit @rng))
   }
 }
 
@@ -105,31 +98,49 @@ pub fn Game.reply(edit self, reply: Reply) {
   if @scene is :challenge(story) { @scene = :verdict(@resort.hear(story, reply)) }
 }
 
-// Leaves a scene that has nothing to decide.
+// What will come of the afternoon, if the player leaves the pool now.
+pub fn Game.forecast(self) -> Outcome {
+  :pool(afternoon) = @scene else panic("only the pool has a forecast")
+  pool.mingle(@resort, afternoon.groups)
+}
+
+// The books as they'll be once this scene is left. Stories only pass on leaving the pool.
+fn Game.evening(self) -> Resort {
+  claim if @scene is :pool(afternoon) {
+    result == @forecast().evening and pool.have_mingled(afternoon.groups, @resort, result)
+  } else {
+    result == @resort
+  }
+
+  if @scene is :pool(_) { @forecast().evening } else { @resort }
+}
+
+// Leaves the pool or a verdict.
 pub fn Game.move_on(edit self) {
   // It costs nothing, and can't be used to skip a complaint or a challenge.
-  claim @resort.has_same_records(old @resort)
+  claim @resort.ledger == old @resort.ledger and @resort.has_same_records((old self).evening())
   claim if old @scene is not :pool(_) | :verdict(_) { identical(self, old self) }
 
   // While a guest who's here knows that they were treated worse, someone comes to the desk.
-  claim if old @scene is :pool(_) | :verdict(_) and not (old @resort).is_at_peace() {
-    @scene is :challenge(story) and (old @resort).next_challenge() == story
+  claim if old @scene is :pool(_) | :verdict(_) and not (old self).evening().is_at_peace() {
+    @scene is :challenge(story) and (old self).evening().next_challenge() == story
   }
 
   // The evening goes on, or the very next morning begins, or it was Sunday and the week is over.
   claim if old @scene is :pool(_) | :verdict(_) {
     match @scene {
       :challenge(story) =>
-        @resort.today == old @resort.today and (old @resort).next_challenge() == story
+        @resort.today == old @resort.today and (old self).evening().next_challenge() == story
       :complaint(_) => Int(@resort.today) == Int(old @resort.today) + 1
       :closed => old @resort.today is :sunday
         and @resort.today is :sunday
-        and (old @resort).next_challenge() is none
+        and (old self).evening().next_challenge() is none
       :pool(_) | :verdict(_) => false
     }
   }
 
   if @scene is not :pool(_) | :verdict(_) { return }
+  @resort = @evening()
   if @resort.next_challenge() is some(story) { @scene = :challenge(story) } else { @end_day() }
 }
 

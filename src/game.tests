@@ -27,6 +27,15 @@ test "a guest who's offered more than is left stays at the desk" {
   expect game.scene == before.scene and game.resort == before.resort
 }
 
+test "stories pass when the pool is left, and not when it opens" {
+  var game = Game.new(9)
+  for _ in 0..5 { game.offer(:apology) }
+  expect game.scene is :pool(_) and game.resort.tellings.is_empty()
+  foretold = game.forecast().evening.tellings
+  game.move_on()
+  expect game.resort.tellings == foretold and foretold.size == 3 * 2 + 2
+}
+
 test "the day's second and fourth complaints find the widest gap" (seed: u32, offers: [Remedy; 5]) {
   var game = Game.new(seed)
   for at, remedy in offers {
@@ -81,11 +90,11 @@ test "any week follows the spec" (seed: u32, offers: [Remedy; 35], reply: Reply)
         known.push(Set.of([rulings.size]))
         rulings.push((guest.case, remedy.price))
       }
-      :pool(chats) => {
-        for chat in chats {
-          stories = chat.guests.flat_map(id => known[id].keys())
-          expect chat.guests.all(id => last_day[id] >= today)
-          for id in chat.guests { known[id].extend(stories) }
+      :pool(afternoon) => {
+        for group in afternoon.groups {
+          stories = group.flat_map(id => known[id].keys())
+          expect group.all(id => last_day[id] >= today)
+          for id in group { known[id].extend(stories) }
         }
 
         game.move_on()
@@ -192,8 +201,8 @@ fn transcript(seed: u32) -> Text {
         lines.push("{guest.name} {guest.complaint} {guest.case} {guest.temper}")
         game.offer(Remedy.all[rng.below(Remedy.all.size)])
       }
-      :pool(chats) => {
-        lines.push("{chats.map(chat => chat.guests)}")
+      :pool(afternoon) => {
+        lines.push("{afternoon.groups}")
         game.move_on()
       }
       :challenge(_) => game.reply(:concede)

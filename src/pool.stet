@@ -5,19 +5,38 @@ import ./resort { Resort, Telling }
 
 const group_size = 3
 
+// Who is with whom, before any story has passed.
+pub data Afternoon { groups: List<List<GuestId>> }
+
 // `best_story` is the most generous ruling that was news to anyone in the group.
 pub data Chat { guests: List<GuestId>, best_story: Telling? }
 
-// Everyone who's staying was at the pool, and nobody else was. Each of them now knows all that
-// anyone in their group knew before, and no story passed between guests who weren't together.
-pub spec fn have_mingled(chats: [Chat], before: Resort, now: Resort) -> Bool {
+// What an afternoon comes to: a chat for each group, and the books once the stories have passed.
+pub data Outcome { chats: List<Chat>, evening: Resort }
+
+// Everyone who's staying is at the pool, and nobody else is.
+pub spec fn Afternoon.has_everyone(self, resort: Resort) -> Bool {
+  every id: GuestId {
+    resort.is_here(id) == any group in @groups { group.has(id) }
+  }
+}
+
+pub fn gather(resort: Resort, edit rng: random.Rng) -> Afternoon {
+  claim result.has_everyone(resort)
+
+  var bathers = resort.guest_ids().filter(id => resort.is_staying(id))
+  rng.shuffle(edit bathers)
+  prove every id: GuestId { resort.is_here(id) == bathers.has(id) }
+  Afternoon { groups: deal(bathers) }
+}
+
+// Each guest now knows all that anyone in their group knew before, and no story passed between
+// guests who weren't together.
+pub spec fn have_mingled(groups: [List<GuestId>], before: Resort, now: Resort) -> Bool {
   now.only_gossiped_since(before)
-    and (every id: GuestId {
-      now.is_here(id) == any chat in chats { chat.guests.has(id) }
-    })
-    and (every chat in chats { have_shared(chat.guests, before, now) })
+    and (every group in groups { have_shared(group, before, now) })
     and every at in before.tellings.size..now.tellings.size {
-      any chat in chats { is_within(now.tellings[at], chat.guests) }
+      any group in groups { is_within(now.tellings[at], group) }
     }
 }
 
@@ -25,26 +44,29 @@ spec fn is_within(told: Telling, group: [GuestId]) -> Bool {
   group.has(told.teller) and group.has(told.listener)
 }
 
-pub fn mingle(edit resort: Resort, edit rng: random.Rng) -> List<Chat> {
-  claim have_mingled(result, old resort, resort)
-
-  var bathers = resort.guest_ids().filter(id => resort.is_staying(id))
-  rng.shuffle(edit bathers)
-  prove every id: GuestId { resort.is_here(id) == bathers.has(id) }
-  groups = deal(bathers)
-  var chats = List<Chat>()
-  for at, group in groups {
-    invariant resort.only_gossiped_since(old resort)
-    invariant chats.size == at and every done, chat in chats { chat.guests == groups[done] }
-    invariant every chat in chats { have_shared(chat.guests, old resort, resort) }
-    invariant every new in (old resort).tellings.size..resort.tellings.size {
-      any chat in chats { is_within(resort.tellings[new], chat.guests) }
-    }
-
-    chats.push(swap_stories(edit resort, group))
+// This works on a copy of the books, so that the player can see the outcome before it happens.
+pub fn mingle(resort: Resort, groups: [List<GuestId>]) -> Outcome {
+  proved require every group in groups {
+    every id in group { resort.is_here(id) }
   }
 
-  chats
+  claim have_mingled(groups, resort, result.evening)
+  claim result.chats.size == groups.size
+  claim every at, chat in result.chats { chat.guests == groups[at] }
+
+  var evening = resort, chats = List<Chat>()
+  for at, group in groups {
+    invariant evening.only_gossiped_since(resort)
+    invariant chats.size == at and every done, chat in chats { chat.guests == groups[done] }
+    invariant every done in groups[..at] { have_shared(done, resort, evening) }
+    invariant every new in resort.tellings.size..evening.tellings.size {
+      any other in groups { is_within(evening.tellings[new], other) }
+    }
+
+    chats.push(swap_stories(edit evening, group))
+  }
+
+  Outcome { chats, evening }
 }
 
 // Dealing the guests out like cards leaves nobody alone.

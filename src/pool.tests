@@ -8,13 +8,14 @@ fn knows(resort: Resort, id: GuestId, ruling: Size) -> Bool {
 }
 
 test "a group's best story is its most generous one" {
-  var resort = Resort.new(500), rng = random.new(1)
+  var resort = Resort.new(500)
   for remedy in [Remedy.breakfast, :upgrade, :apology] {
     expect resort.settle(visitor("Ann"), remedy)
   }
 
-  expect mingle(edit resort, edit rng).map(chat => chat.best_story?.ruling) == [1]
-  expect mingle(edit resort, edit rng).all(chat => chat.best_story is none)
+  outcome = mingle(resort, [[0, 1, 2]])
+  expect outcome.chats.map(chat => chat.best_story?.ruling) == [1]
+  expect mingle(outcome.evening, [[0, 1, 2]]).chats.all(chat => chat.best_story is none)
 }
 
 test "guests learn what their group knew, and nothing else" (arrivals: [Guest; 10], seed: u32) {
@@ -22,7 +23,8 @@ test "guests learn what their group knew, and nothing else" (arrivals: [Guest; 1
   for pair in arrivals.chunks(2) {
     for guest in pair { expect resort.settle(guest, :apology) }
     before = resort
-    chats = mingle(edit resort, edit rng)
+    Outcome { chats, evening } = mingle(resort, gather(resort, edit rng).groups)
+    resort = evening
     expect chats.all(chat => 2 <= chat.guests.size <= 3)
     for id in resort.guest_ids() {
       expect chats.count(chat => chat.guests.has(id)) == if resort.is_staying(id) { 1 } else { 0 }

@@ -1,4 +1,4 @@
-// Who talked to whom this afternoon, and what got out.
+// Who is with whom this afternoon, and what's about to get out.
 import extra/term_ui as ui
 import extra/tui { Style }
 import ./game { Game }
@@ -11,7 +11,8 @@ const spots: List<Text> = [
   "Flamingo", "Lazy river", "Waterslide",
 ]
 
-pub fn show(edit game: Game, chats: [Chat]) {
+pub fn show(edit game: Game) {
+  chats = game.forecast().chats
   ui.panel("Meanwhile, at the pool", height: :fill, padding: (1, 0), () => {
     water(chats)
     ui.scroll(

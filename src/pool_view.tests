@@ -16,9 +16,9 @@ fn expected_gossip(resort: Resort, chat: Chat) -> Text {
 test "the pool shows each group, talking about a ruling that was made" {
   // A crowded pool scrolls at 24 rows.
   for turn in play_weeks(4, rows: 32) {
-    :pool(chats) = turn.game.scene else continue
+    if turn.game.scene is not :pool(_) { continue }
     resort = turn.game.resort
-    for chat in chats {
+    for chat in turn.game.forecast().chats {
       names = chat.guests.map(id => resort.stays[id].guest.name).join(", ")
       expect turn.body.contains("{names} {expected_gossip(resort, chat)}")
     }

@@ -35,7 +35,7 @@ fn show_scene(edit game: Game) {
   (complaints, hearings) = (game.resort.stays.size, game.resort.hearings.size)
   match copy game.scene {
     :complaint(guest) => ui.scroll("complaint {complaints}", () => desk_view.show(edit game, guest))
-    :pool(chats) => pool_view.show(edit game, chats)
+    :pool(_) => pool_view.show(edit game)
     :challenge(story) =>
       ui.scroll("challenge {hearings}", () => challenge_view.show_challenge(edit game, story))
     :verdict(hearing) =>
