@@ -1,10 +1,11 @@
-// Who is with whom this afternoon, and what's about to get out.
+// Who is with whom this afternoon, what's about to get out, and who will win by it.
 import extra/term_ui as ui
 import extra/tui { Style }
 import ./game { Game }
-import ./pool { Chat }
+import ./ledger { GuestId }
+import ./pool { Chat, Outcome }
 import ./resort { Resort, Telling }
-import ./widgets { faint, run, speech, strong }
+import ./widgets { bad, faint, run, speech, strong }
 
 const spots: List<Text> = [
   "Hot tub", "Swim-up bar", "Loungers", "Deep end", "Towel line", "Cabana", "Shallow end",
@@ -12,13 +13,14 @@ const spots: List<Text> = [
 ]
 
 pub fn show(edit game: Game) {
-  chats = game.forecast().chats
+  Outcome { chats, evening } = game.forecast()
   ui.panel("Meanwhile, at the pool", height: :fill, padding: (1, 0), () => {
     water(chats)
     ui.scroll(
       "chats",
-      () => for at, chat in chats { show_chat(game.resort, spots[at % spots.size], chat) },
+      () => for at, chat in chats { show_chat(evening, spots[at % spots.size], chat) },
     )
+    show_total(evening)
   })
 
   if ui.is_pressed(:enter, help: "back to the desk") { game.move_on() }
@@ -47,8 +49,26 @@ fn show_chat(resort: Resort, spot: Str, chat: Chat) {
       } else {
         ui.text("Nothing new. They discuss the weather.", style: faint)
       }
+
+      for id in chat.guests { show_win(resort, id) }
     })
   })
+}
+
+fn show_win(resort: Resort, id: GuestId) {
+  cited = resort.cited(resort.coming_win(id) else return)
+  (winner, rival) = (resort.guest(id).name, resort.guest(cited.guest).name)
+  ui.text("{winner} will win {cited.remedy.phrase}, citing {rival}.", style: bad)
+}
+
+fn show_total(resort: Resort) {
+  wins = resort.guest_ids().filter_map(id => resort.coming_win(id))
+  if wins.is_empty() { return ui.text("Tonight: no winners.", style: strong) }
+  cost = wins.sum(story => resort.cited(story).remedy.price)
+  ui.styled_text([
+    run("Tonight: {wins.size.with_noun("winner")}, ${cost.with_commas()}.", strong),
+    run(if cost > resort.ledger.funds { " That's more than you have." } else { "" }, bad),
+  ])
 }
 
 fn gossip(resort: Resort, told: Telling) -> Text {

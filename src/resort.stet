@@ -272,6 +272,23 @@ fn Resort.has_winning_story(self, id: GuestId, remedy: Remedy) -> Bool {
   )
 }
 
+// The story that a guest will win with this evening: the dearest that they can, and among equals
+// the first that they heard. Bluffs and the desk's funds make no difference to it.
+pub fn Resort.coming_win(self, id: GuestId) -> TellingId? {
+  if not @is_staying(id) { return none }
+  var best: TellingId? = none
+  for story, told in @tellings {
+    if told.listener != id or not @would_win(told) { continue }
+    if best is some(other) and not @cited(story).remedy.is_more_than(@cited(other).remedy) {
+      continue
+    }
+
+    best = story
+  }
+
+  best
+}
+
 // A guest whose case is nearly as strong tries their luck, until they've lost once, but not for a
 // remedy that they could win.
 fn Resort.would_bluff(self, told: Telling) -> Bool {
