@@ -30,6 +30,9 @@ pub fn gather(resort: Resort, edit rng: random.Rng) -> Afternoon {
   Afternoon { groups: deal(bathers) }
 }
 
+// Everyone at the pool, in the order listed.
+pub fn Afternoon.guests(self) -> List<GuestId> { @groups.flat_map(group => group) }
+
 // Each guest now knows all that anyone in their group knew before, and no story passed between
 // guests who weren't together.
 pub spec fn have_mingled(groups: [List<GuestId>], before: Resort, now: Resort) -> Bool {

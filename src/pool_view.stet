@@ -1,29 +1,62 @@
 // Who is with whom this afternoon, what's about to get out, and who will win by it.
 import extra/term_ui as ui
 import extra/tui { Style }
+import ./cases { Count }
 import ./game { Game }
 import ./ledger { GuestId }
-import ./pool { Chat, Outcome }
+import ./pool { Afternoon, Chat, Outcome }
 import ./resort { Resort, Telling }
-import ./widgets { bad, faint, run, speech, strong }
+import ./widgets { bad, faint, meter, run, speech, strong }
 
 const spots: List<Text> = [
   "Hot tub", "Swim-up bar", "Loungers", "Deep end", "Towel line", "Cabana", "Shallow end",
   "Flamingo", "Lazy river", "Waterslide",
 ]
 
-pub fn show(edit game: Game) {
+// What a terminal of 24 rows leaves for the scene. With less, the list needs the water's room.
+const full_rows = 22
+
+// `place` is the selected guest's position in the list.
+pub type Selection { place: Size = 0 }
+
+pub fn Selection.new() -> Selection { Selection {} }
+
+pub fn show(edit game: Game, afternoon: Afternoon, edit selection: Selection) {
   Outcome { chats, evening } = game.forecast()
-  ui.panel("Meanwhile, at the pool", height: :fill, padding: (1, 0), () => {
-    water(chats)
-    ui.scroll(
-      "chats",
-      () => for at, chat in chats { show_chat(evening, spots[at % spots.size], chat) },
-    )
-    show_total(evening)
+  guests = afternoon.guests()
+  selected = guests[selection.place]
+  ui.row(height: :fill, () => {
+    ui.with_size((_, rows) => {
+      ui.panel("Meanwhile, at the pool", height: :fill, padding: (1, 0), () => {
+        if rows >= full_rows { water(chats) }
+        show_groups(evening, afternoon, chats, selected)
+        show_total(evening)
+      })
+
+      show_card(game.resort, selected)
+    })
+
+    // The other scenes leave this column for their scroll bar.
+    ui.label("", width: :fixed(1))
   })
 
-  if ui.is_pressed(:enter, help: "back to the desk") { game.move_on() }
+  if ui.is_pressed(:left) {
+    selection = Selection { place: (selection.place - 1).floor_mod(guests.size) }
+  }
+
+  if ui.is_pressed(:right) {
+    selection = Selection { place: (selection.place + 1) % guests.size }
+  }
+
+  if ui.is_pressed(:enter, help: "back to the desk") {
+    game.move_on()
+    selection = Selection.new()
+  }
+}
+
+// `ui.key_help` would spell out "left" and "right", and then wouldn't fit in 80 columns.
+pub fn arrow_help() {
+  ui.styled_text([run("← →", strong), run(" select", faint)], wraps: false)
 }
 
 // Each group bobs in the water, a head for each guest.
@@ -38,12 +71,31 @@ fn water(chats: [Chat]) {
   })
 }
 
-fn show_chat(resort: Resort, spot: Str, chat: Chat) {
-  names = chat.guests.map(id => resort.guest(id).name).join(", ")
+fn show_groups(evening: Resort, afternoon: Afternoon, chats: [Chat], selected: GuestId) {
+  list = "groups {evening.today}"
+  ui.scroll_list(list, chats.size, at => {
+    names = afternoon.groups[at].map(id => listed_name(evening.guest(id).name, id == selected))
+    show_chat(evening, spots[at % spots.size], names, chats[at])
+  })
+
+  // The list follows the selection when that moves, and when the list is drawn anew after the rules
+  // or the policy. In between, the player may scroll it anywhere.
+  is_drawn = ui.visible_items(list) != (0, 0)
+  if ui.has_changed("selection", "{selected} {is_drawn}") {
+    group = afternoon.groups.find_where(each => each.has(selected)) else panic("they're in a group")
+    ui.scroll_to(list, group)
+  }
+}
+
+fn listed_name(name: Str, is_selected: Bool) -> Text {
+  if is_selected { "[{name}]" } else { name }
+}
+
+fn show_chat(resort: Resort, spot: Str, names: [Text], chat: Chat) {
   ui.row(() => {
     ui.label(spot, style: strong, width: :fixed(13))
     ui.column(width: :fill, () => {
-      ui.text(names)
+      ui.text(names.join(", "))
       if chat.best_story is some(told) {
         ui.text("“{gossip(resort, told)}”", style: speech)
       } else {
@@ -69,6 +121,31 @@ fn show_total(resort: Resort) {
     run("Tonight: {wins.size.with_noun("winner")}, ${cost.with_commas()}.", strong),
     run(if cost > resort.ledger.funds { " That's more than you have." } else { "" }, bad),
   ])
+}
+
+// `resort` is the books before this afternoon's stories have passed.
+fn show_card(resort: Resort, id: GuestId) {
+  guest = resort.guest(id)
+  ui.panel(guest.name, padding: (1, 0), () => {
+    ui.row(() => {
+      ui.column(
+        width: :fill,
+        () => for count in Count.all {
+          ui.label(count.title.pad_end(16) + meter(guest.case, count))
+        },
+      )
+      ui.column(width: :fill, () => {
+        ui.label("Was given  {resort.received(id).title}")
+        ui.label("Last day   {resort.last_day(id).title}")
+      })
+    })
+
+    if resort.best_story(id) is some(ruling) {
+      ui.text("Best story: {ruling.remedy.phrase} for {resort.guest(ruling.guest).name}.")
+    } else {
+      ui.text("Best story: none.")
+    }
+  })
 }
 
 fn gossip(resort: Resort, told: Telling) -> Text {

@@ -1,4 +1,4 @@
-import ./screens { listing, play_weeks, press, words_of }
+import ./screens { between, left, listing, meters, play_weeks, press, right, words_of }
 import ./view { App }
 
 fn expected_gossip(resort: Resort, chat: Chat) -> Text {
@@ -16,12 +16,13 @@ fn expected_gossip(resort: Resort, chat: Chat) -> Text {
 
 test "the pool shows each group, talking about a ruling that was made" {
   // A crowded pool scrolls at 24 rows.
-  for turn in play_weeks(4, rows: 32) {
+  for turn in play_weeks(4, rows: 60) {
     if turn.game.scene is not :pool(_) { continue }
     resort = turn.game.resort
-    for chat in turn.game.forecast().chats {
-      names = chat.guests.map(id => resort.stays[id].guest.name).join(", ")
-      expect turn.body.contains("{names} {expected_gossip(resort, chat)}")
+    for at, chat in turn.game.forecast().chats {
+      var names = chat.guests.map(id => resort.stays[id].guest.name)
+      if at == 0 { names[0] = "[{names[0]}]" }
+      expect turn.body.contains("{names.join(", ")} {expected_gossip(resort, chat)}")
     }
   }
 }
@@ -96,4 +97,94 @@ test "the forecast that's on the screen at Enter is just what that evening's ver
   }
 
   expect verdicts.size == 3
+}
+
+fn selected_name(screen: Str) -> Text { between(screen, "[", "]") }
+
+test "the arrows select each guest in the order listed, and wrap round" {
+  names = ["Mr. Eriksen", "Mrs. Kowalski", "Ms. Farouk", "Mr. Quill", "Capt. Silva", "Mr. Eriksen"]
+  for steps, name in names {
+    expect selected_name(screen_after(monday + right.repeat(steps))) == name
+    expect selected_name(screen_after(monday + left.repeat(5 - steps))) == name
+  }
+}
+
+test "the card gives what the guest knows so far, and not what they're about to hear" {
+  (first, second) = (words_of(screen_after(monday)), words_of(screen_after(monday + right)))
+  expect first.contains("Last day Friday") and first.contains("Best story: none.")
+  expect second.contains("Last day Monday")
+  expect second.contains("Best story: a free night for Mrs. Kowalski.")
+}
+
+fn expected_card(resort: Resort, id: GuestId) -> Text {
+  var story = "none", story_price = 0, had = listing(:apology)
+  for at, ruling in resort.ledger.rulings {
+    remedy = listing(ruling.remedy)
+    is_known =
+      ruling.guest == id or resort.tellings.any(told => told.listener == id and told.ruling == at)
+    if is_known and remedy.price > story_price {
+      story = "{remedy.phrase} for {resort.stays[ruling.guest].guest.name}"
+      story_price = remedy.price
+    }
+
+    if ruling.guest == id and remedy.price > had.price { had = remedy }
+  }
+
+  guest = resort.stays[id].guest
+  var last_day = resort.stays[id].arrived
+  for _ in 1..guest.case.nights { last_day = last_day.next() else :sunday }
+  own = meters(guest.case)
+  words_of("""
+    {guest.name}
+    Inconvenience   {own.inconvenience}  Was given  {had.title}
+    Length of stay  {own.stay}           Last day   {last_day.title}
+    Loyalty         {own.loyalty}
+    Best story: {story}.
+    """)
+}
+
+test "each day starts at the first guest, and every guest's card agrees with the books" {
+  var app = App.new(u32(each(0..3))), session = ui.Session.new((80, 24))
+  for key in "g\r2413".repeat(80).chars {
+    var screen = press(edit session, edit app, "{key}")
+    :pool(afternoon) = copy app.game.scene else continue
+    for at, id in afternoon.groups.flat_map(group => group) {
+      if at > 0 { screen = press(edit session, edit app, right) }
+      expect selected_name(screen) == app.game.resort.guest(id).name
+      expect words_of(screen).contains(expected_card(app.game.resort, id))
+    }
+
+    _ = press(edit session, edit app, "\r")
+  }
+
+  expect app.game.scene is :closed
+}
+
+// With this seed and these keys, Sunday's pool has 30 guests.
+const crowded_seed = 1078
+const crowded_keys = "\r11111".repeat(7)
+
+test "in a pool of 30, the selected guest, their card and the total are always in view" {
+  (key, step) = each((right, 1), (left, 29))
+  var app = App.new(crowded_seed), session = ui.Session.new((80, 24))
+  _ = press(edit session, edit app, crowded_keys)
+  :pool(afternoon) = copy app.game.scene else panic("it's the afternoon")
+  guests = afternoon.guests()
+  expect guests.size == 30
+  for moves in 1..=30 {
+    // Some moves follow a scroll to either end, and some are followed by another page.
+    typed = ["{key}", "\x1b[F{key}", "\x1b[H{key}", "{key}p\r"][moves % 4]
+    screen = press(edit session, edit app, typed)
+    id = guests[moves * step % 30]
+    expect selected_name(screen) == app.game.resort.guest(id).name
+    expect words_of(screen).contains(expected_card(app.game.resort, id))
+    expect screen.contains("Tonight: no winners.")
+  }
+}
+
+test "the pool's frames are as wide as the desk's, and its key help fits" {
+  (desk, lines) = (screen_after("").lines(), screen_after(monday).lines())
+  expect lines[1..23].all(line => line.trim_end().char_count() == desk[1].trim_end().char_count())
+  expect lines[23].trim_end()
+    == "← → select  enter back to the desk  p policy so far  ? rules  q resign"
 }

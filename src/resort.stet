@@ -90,6 +90,8 @@ pub fn Resort.guest(self, id: GuestId) -> read Guest { @stays[id].guest }
 
 pub fn Resort.guest_ids(self) -> List<GuestId> { List.filled_by(@stays.size, id => id) }
 
+fn Resort.ruling_ids(self) -> List<RulingId> { List.filled_by(@ledger.rulings.size, id => id) }
+
 pub fn Resort.ruling(self, id: RulingId) -> Ruling { @ledger.rulings[id] }
 
 // The ruling that a story is about.
@@ -113,6 +115,12 @@ pub fn Resort.is_staying(self, id: GuestId) -> Bool {
 
   stay = @stays[id]
   Int(@today) < Int(stay.arrived) + stay.guest.case.nights and not @has_walked_out(id)
+}
+
+// The last day on which a guest is due at the pool. A longer stay is cut short by the week's end.
+pub fn Resort.last_day(self, id: GuestId) -> Day {
+  stay = @stays[id]
+  Day.all[min(Int(stay.arrived) + stay.guest.case.nights - 1, Int(Day.sunday))]
 }
 
 pub fn Resort.has_walked_out(self, id: GuestId) -> Bool {
@@ -162,6 +170,18 @@ pub fn Resort.settle(edit self, guest: Guest, remedy: Remedy) -> Bool {
 pub spec fn Resort.knows(self, id: GuestId, ruling: RulingId) -> Bool {
   (@ledger.rulings.get(ruling) is some(made) and made.guest == id)
     or any told in @tellings { told.listener == id and told.ruling == ruling }
+}
+
+fn Resort.is_known_to(self, id: GuestId, ruling: RulingId) -> Bool {
+  claim result == @knows(id, ruling)
+
+  @ruling(ruling).guest == id or @how_heard(id, ruling) is not none
+}
+
+// The dearest favor that a guest knows of, and among equals the earliest made.
+pub fn Resort.best_story(self, id: GuestId) -> Ruling? {
+  known = @ruling_ids().filter(ruling => @is_known_to(id, ruling)).map(ruling => @ruling(ruling))
+  known.filter(ruling => ruling.remedy is not :apology).max_by(ruling => ruling.remedy.price)
 }
 
 // All that has happened since `before` is that guests have told each other stories.

@@ -10,6 +10,9 @@ import ./view { App }
 // screen's top line and `body` is the rest, each as one line of words.
 pub data Turn { game: Game, status: Text, body: Text, key: Char, after: Game }
 
+pub const left = "\x1b[D"
+pub const right = "\x1b[C"
+
 // Every scene gets every scene's keys. The offers are dear enough that the money often runs out.
 const keys = "112345gisl\r\r\r"
 

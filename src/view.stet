@@ -5,14 +5,19 @@ import ./challenge_view
 import ./desk_view
 import ./game { Game }
 import ./memo_view
-import ./pool_view
+import ./pool_view { Selection }
 import ./resort { Resort }
 import ./reviews
 import ./rules_view
 
 type Page = rules | scene | draft_policy
 
-pub type App { pub readonly game: Game, page: Page = :rules, is_resigning: Bool = false }
+pub type App {
+  pub readonly game: Game,
+  page: Page = :rules,
+  selection: Selection = Selection.new(),
+  is_resigning: Bool = false,
+}
 
 pub fn App.new(seed: u32) -> App { App { game: Game.new(seed) } }
 
@@ -20,22 +25,29 @@ pub fn show(edit app: App) {
   status_bar(app.game.resort)
   match app.page {
     :rules => ui.scroll("rules", () => rules_view.show())
-    :scene => show_scene(edit app.game)
+    :scene => show_scene(edit app.game, edit app.selection)
     :draft_policy => memo_view.show(app.game)
   }
 
   page_keys(edit app)
-  ui.key_help()
+  ui.row(gap: 2, () => {
+    if app.page is :scene and app.game.scene is :pool(_) and not app.is_resigning {
+      pool_view.arrow_help()
+    }
+
+    ui.column(width: :fill, () => ui.key_help())
+  })
+
   if app.is_resigning { confirm_resignation(edit app) }
 }
 
 // The desk's scenes scroll only on a terminal that's smaller than 80 by 24. A scroll position is
 // kept by name, so each scene has its own, and starts at the top.
-fn show_scene(edit game: Game) {
+fn show_scene(edit game: Game, edit selection: Selection) {
   (complaints, hearings) = (game.resort.stays.size, game.resort.hearings.size)
   match copy game.scene {
     :complaint(guest) => ui.scroll("complaint {complaints}", () => desk_view.show(edit game, guest))
-    :pool(_) => pool_view.show(edit game)
+    :pool(afternoon) => pool_view.show(edit game, afternoon, edit selection)
     :challenge(story) =>
       ui.scroll("challenge {hearings}", () => challenge_view.show_challenge(edit game, story))
     :verdict(hearing) =>
