@@ -3,6 +3,7 @@ import random
 import ./cases { Case, Remedy, all_cases }
 import ./cast
 import ./guests { Guest }
+import ./ledger { GuestId }
 import ./policy
 import ./pool { Afternoon, Outcome }
 import ./resort { Hearing, Reply, Resort, TellingId }
@@ -11,6 +12,11 @@ import ./resort { Hearing, Reply, Resort, TellingId }
 // refused.
 pub const budget = 2500
 pub const complaints_per_day = 5
+pub const boat_seats = 2
+pub const boat_tickets = 7
+
+// Why a guest can't board the boat.
+pub type Refusal = boat_full | no_tickets
 
 // A day is a morning of complaints, an afternoon at the pool and an evening of challenges.
 pub type Scene =
@@ -20,7 +26,12 @@ pub type Scene =
   | verdict(Hearing)
   | closed
 
-pub type Game { pub readonly resort: Resort, pub readonly scene: Scene, rng: random.Rng }
+pub type Game {
+  pub readonly resort: Resort,
+  pub readonly scene: Scene,
+  pub readonly tickets_used: Size = 0,  // on boats that have sailed
+  rng: random.Rng,
+}
   claim @resort.ledger.budget == budget
   claim if @scene is :pool(afternoon) { afternoon.has_everyone(@resort) }
   // The guest who's challenging is still here, and was told the story that they cite.
@@ -98,16 +109,40 @@ pub fn Game.reply(edit self, reply: Reply) {
   if @scene is :challenge(story) { @scene = :verdict(@resort.hear(story, reply)) }
 }
 
+fn Game.seats_taken(self) -> Size {
+  if @scene is :pool(afternoon) { afternoon.aboard.size } else { 0 }
+}
+
+pub fn Game.tickets_left(self) -> Int { boat_tickets - @tickets_used - @seats_taken() }
+
+// Puts a guest at the pool aboard the boat, or takes them off again.
+pub fn Game.toggle_boat(edit self, id: GuestId) -> Refusal? {
+  require @resort.is_staying(id)
+
+  :pool(afternoon) = @scene else return none
+  var aboard = afternoon.aboard
+  if aboard.has(id) {
+    aboard.retain(other => other != id)
+  } else {
+    if aboard.size >= boat_seats { return :boat_full }
+    if @tickets_left() <= 0 { return :no_tickets }
+    aboard.push(id)
+  }
+
+  @scene = :pool(Afternoon { ..afternoon, aboard })
+  none
+}
+
 // What will come of the afternoon, if the player leaves the pool now.
 pub fn Game.forecast(self) -> Outcome {
   :pool(afternoon) = @scene else panic("only the pool has a forecast")
-  pool.mingle(@resort, afternoon.groups)
+  pool.mingle(@resort, afternoon.parties())
 }
 
 // The books as they'll be once this scene is left. Stories only pass on leaving the pool.
 fn Game.evening(self) -> Resort {
   claim if @scene is :pool(afternoon) {
-    result == @forecast().evening and pool.have_mingled(afternoon.groups, @resort, result)
+    result == @forecast().evening and pool.have_mingled(afternoon.parties(), @resort, result)
   } else {
     result == @resort
   }
@@ -140,6 +175,7 @@ pub fn Game.move_on(edit self) {
   }
 
   if @scene is not :pool(_) | :verdict(_) { return }
+  @tickets_used += @seats_taken()
   @resort = @evening()
   if @resort.next_challenge() is some(story) { @scene = :challenge(story) } else { @end_day() }
 }

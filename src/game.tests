@@ -72,8 +72,13 @@ test "complaints go on finding the widest gap all week" {
 }
 
 // This keeps its own account of a whole week, from what the scenes show and the words of SPEC.md.
-test "any week follows the spec" (seed: u32, offers: [Remedy; 35], reply: Reply) {
-  var game = Game.new(seed), spent = 0
+test "any week follows the spec" (
+  seed: u32,
+  offers: [Remedy; 35],
+  reply: Reply,
+  boat_picks: [List<u8>; 7],
+) {
+  var game = Game.new(seed), spent = 0, tickets = 7
   var cases = List<Case>(), best_price = List<Int>(), last_day = List<Int>()
   var known = List<Set<Int>>(), rulings = List<(Case, Int)>()
   while game.scene is not :closed {
@@ -91,13 +96,39 @@ test "any week follows the spec" (seed: u32, offers: [Remedy; 35], reply: Reply)
         rulings.push((guest.case, remedy.price))
       }
       :pool(afternoon) => {
-        for group in afternoon.groups {
+        listed = afternoon.groups.flat_map(group => group)
+        var boat = List<GuestId>()
+        for pick in boat_picks[today].first_items(6) {
+          id = listed[pick % listed.size]
+          refusal = game.toggle_boat(id)
+          if boat.has(id) {
+            expect refusal is none
+            boat.retain(other => other != id)
+            tickets += 1
+          } else if boat.size == 2 {
+            expect refusal == :boat_full
+          } else if tickets == 0 {
+            expect refusal == :no_tickets
+          } else {
+            expect refusal is none
+            boat.push(id)
+            tickets -= 1
+          }
+
+          expect game.tickets_left() == tickets
+        }
+
+        for group in [boat] + afternoon.groups.map(dealt => dealt.filter(id => not boat.has(id))) {
           stories = group.flat_map(id => known[id].keys())
           expect group.all(id => last_day[id] >= today)
           for id in group { known[id].extend(stories) }
         }
 
+        rating = reviews.rating(game.resort)
         game.move_on()
+        expect game.tickets_used == 7 - tickets and reviews.rating(game.resort) == rating
+        expect game.resort.tellings.all(told => known[told.listener].has(told.ruling))
+        expect game.resort.tellings.size + rulings.size == known.sum(stories => stories.size)
       }
       :challenge(story) => {
         told = game.resort.tellings[story]
@@ -192,8 +223,9 @@ test "minding the precedents earns four stars, and beats the simpler ways to pla
   for remedy in Remedy.all { expect Player.flat(remedy).median_rating() < 40 }
 }
 
-// Every guest, group and verdict of a week in which the offers are random.
-fn transcript(seed: u32) -> Text {
+// Every guest, group and verdict of a week in which the offers are random. Each afternoon, the
+// player tries to put this many guests aboard, and then takes them all off.
+fn transcript(seed: u32, boarders: Size) -> Text {
   var game = Game.new(seed), rng = random.new(seed), lines = List<Text>()
   loop {
     match copy game.scene {
@@ -203,6 +235,9 @@ fn transcript(seed: u32) -> Text {
       }
       :pool(afternoon) => {
         lines.push("{afternoon.groups}")
+        tried = afternoon.guests().first_items(boarders)
+        for id in tried { _ = game.toggle_boat(id) }
+        for id in tried.first_items(2) { _ = game.toggle_boat(id) }
         game.move_on()
       }
       :challenge(_) => game.reply(:concede)
@@ -217,8 +252,9 @@ fn transcript(seed: u32) -> Text {
 }
 
 // Players pass seeds on. This digest was recorded before the pool had a forecast or a boat.
-test "a seed gives the guests, groups and verdicts that it always has" {
-  weeks = List.filled_by(40, seed => transcript(u32(seed))).join("\n")
+test "if no boat sails, a seed gives the guests, groups and verdicts that it always has" {
+  boarders = each(0, 3)
+  weeks = List.filled_by(40, seed => transcript(u32(seed), boarders)).join("\n")
   expect codec.hex(sha256.sha256(weeks))
     == "4cfcce5734ab3eaf69f492fc4f4a043963e814c75c32ab5e6b8490eb73febf1a"
 }

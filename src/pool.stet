@@ -5,8 +5,9 @@ import ./resort { Resort, Telling }
 
 const group_size = 3
 
-// Who is with whom, before any story has passed.
-pub data Afternoon { groups: List<List<GuestId>> }
+// Who is with whom, before any story has passed. A guest who's aboard the boat keeps their place in
+// `groups`, so that taking them off again leaves no trace.
+pub data Afternoon { groups: List<List<GuestId>>, aboard: List<GuestId> = [] }
 
 // `best_story` is the most generous ruling that was news to anyone in the group.
 pub data Chat { guests: List<GuestId>, best_story: Telling? }
@@ -32,6 +33,14 @@ pub fn gather(resort: Resort, edit rng: random.Rng) -> Afternoon {
 
 // Everyone at the pool, in the order listed.
 pub fn Afternoon.guests(self) -> List<GuestId> { @groups.flat_map(group => group) }
+
+// Those who are aboard, in the order listed.
+pub fn Afternoon.passengers(self) -> List<GuestId> { @guests().filter(id => @aboard.has(id)) }
+
+// Who will really talk: what's left of each group ashore, and last the boat, even if it's empty.
+pub fn Afternoon.parties(self) -> List<List<GuestId>> {
+  @groups.map(group => group.filter(id => not @aboard.has(id))) + [@passengers()]
+}
 
 // Each guest now knows all that anyone in their group knew before, and no story passed between
 // guests who weren't together.

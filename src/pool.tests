@@ -44,3 +44,9 @@ test "however many guests there are, each is in one group of two or three" {
   expect groups.all(group => 2 <= group.size <= 3)
   expect groups.flat_map(group => group).sorted() == bathers
 }
+
+test "passengers are in the order listed, whoever boarded first, and nobody is regrouped" {
+  groups: List<List<GuestId>> = [[4, 0, 2], [3, 1]]
+  expect Afternoon { groups, aboard: [1, 2] }.parties() == [[4, 0], [3], [2, 1]]
+  expect Afternoon { groups, aboard: [1, 3] }.parties() == [[4, 0, 2], [], [3, 1]]
+}

@@ -2,7 +2,7 @@
 import extra/term_ui as ui
 import extra/tui { Style }
 import ./cases { Count }
-import ./game { Game }
+import ./game { Game, Refusal }
 import ./ledger { GuestId }
 import ./pool { Afternoon, Chat, Outcome }
 import ./resort { Resort, Telling }
@@ -16,8 +16,9 @@ const spots: List<Text> = [
 // What a terminal of 24 rows leaves for the scene. With less, the list needs the water's room.
 const full_rows = 22
 
-// `place` is the selected guest's position in the list.
-pub type Selection { place: Size = 0 }
+// `place` is the selected guest's position in the list, and `refusal` is why they just couldn't
+// board.
+pub type Selection { place: Size = 0, refusal: Refusal? = none }
 
 pub fn Selection.new() -> Selection { Selection {} }
 
@@ -28,12 +29,15 @@ pub fn show(edit game: Game, afternoon: Afternoon, edit selection: Selection) {
   ui.row(height: :fill, () => {
     ui.with_size((_, rows) => {
       ui.panel("Meanwhile, at the pool", height: :fill, padding: (1, 0), () => {
-        if rows >= full_rows { water(chats) }
+        if rows >= full_rows { water(chats[..afternoon.groups.size]) }
         show_groups(evening, afternoon, chats, selected)
-        show_total(evening)
+        ui.row(gap: 1, () => {
+          ui.column(width: :fill, () => show_total(evening))
+          ui.label("Boat tickets: {game.tickets_left()}")
+        })
       })
 
-      show_card(game.resort, selected)
+      show_card(game.resort, selected, selection.refusal)
     })
 
     // The other scenes leave this column for their scroll bar.
@@ -48,6 +52,7 @@ pub fn show(edit game: Game, afternoon: Afternoon, edit selection: Selection) {
     selection = Selection { place: (selection.place + 1) % guests.size }
   }
 
+  if ui.is_pressed(:char('b'), help: "boat") { selection.refusal = game.toggle_boat(selected) }
   if ui.is_pressed(:enter, help: "back to the desk") {
     game.move_on()
     selection = Selection.new()
@@ -56,7 +61,7 @@ pub fn show(edit game: Game, afternoon: Afternoon, edit selection: Selection) {
 
 // `ui.key_help` would spell out "left" and "right", and then wouldn't fit in 80 columns.
 pub fn arrow_help() {
-  ui.styled_text([run("← →", strong), run(" select", faint)], wraps: false)
+  ui.styled_text([run("← →"), run(" select", faint)], wraps: false)
 }
 
 // Each group bobs in the water, a head for each guest.
@@ -73,22 +78,30 @@ fn water(chats: [Chat]) {
 
 fn show_groups(evening: Resort, afternoon: Afternoon, chats: [Chat], selected: GuestId) {
   list = "groups {evening.today}"
-  ui.scroll_list(list, chats.size, at => {
-    names = afternoon.groups[at].map(id => listed_name(evening.guest(id).name, id == selected))
-    show_chat(evening, spots[at % spots.size], names, chats[at])
+  boat = afternoon.groups.size
+  ui.scroll_list(list, if afternoon.aboard.is_empty() { boat } else { boat + 1 }, at => {
+    if at == boat {
+      show_chat(evening, "Boat", chats[at].guests.map(id => evening.guest(id).name), chats[at])
+    } else {
+      names = afternoon.groups[at].map(
+        id => listed_name(evening.guest(id).name, id == selected, afternoon.aboard.has(id))
+      )
+      show_chat(evening, spots[at % spots.size], names, chats[at])
+    }
   })
 
-  // The list follows the selection when that moves, and when the list is drawn anew after the rules
-  // or the policy. In between, the player may scroll it anywhere.
+  // The list goes to the selected guest when they're chosen, board or get off, and when it's drawn
+  // anew after the rules or the policy. In between, the player may scroll it anywhere.
   is_drawn = ui.visible_items(list) != (0, 0)
-  if ui.has_changed("selection", "{selected} {is_drawn}") {
+  if ui.has_changed("selection", "{selected} {afternoon.aboard} {is_drawn}") {
     group = afternoon.groups.find_where(each => each.has(selected)) else panic("they're in a group")
     ui.scroll_to(list, group)
   }
 }
 
-fn listed_name(name: Str, is_selected: Bool) -> Text {
-  if is_selected { "[{name}]" } else { name }
+fn listed_name(name: Str, is_selected: Bool, is_aboard: Bool) -> Text {
+  mark = if is_aboard { " (boat)" } else { "" }
+  if is_selected { "[{name}]{mark}" } else { "{name}{mark}" }
 }
 
 fn show_chat(resort: Resort, spot: Str, names: [Text], chat: Chat) {
@@ -98,6 +111,8 @@ fn show_chat(resort: Resort, spot: Str, names: [Text], chat: Chat) {
       ui.text(names.join(", "))
       if chat.best_story is some(told) {
         ui.text("“{gossip(resort, told)}”", style: speech)
+      } else if chat.guests.size < 2 {
+        ui.text("Nobody to talk to.", style: faint)
       } else {
         ui.text("Nothing new. They discuss the weather.", style: faint)
       }
@@ -124,7 +139,7 @@ fn show_total(resort: Resort) {
 }
 
 // `resort` is the books before this afternoon's stories have passed.
-fn show_card(resort: Resort, id: GuestId) {
+fn show_card(resort: Resort, id: GuestId, refusal: Refusal?) {
   guest = resort.guest(id)
   ui.panel(guest.name, padding: (1, 0), () => {
     ui.row(() => {
@@ -137,6 +152,9 @@ fn show_card(resort: Resort, id: GuestId) {
       ui.column(width: :fill, () => {
         ui.label("Was given  {resort.received(id).title}")
         ui.label("Last day   {resort.last_day(id).title}")
+        if refusal is some(reason) {
+          ui.label(explain(reason), style: Style { ..bad, bold: true })
+        }
       })
     })
 
@@ -146,6 +164,11 @@ fn show_card(resort: Resort, id: GuestId) {
       ui.text("Best story: none.")
     }
   })
+}
+
+table explain(refusal: Refusal) -> Str {
+  :boat_full  => "The boat is full."
+  :no_tickets => "No tickets left."
 }
 
 fn gossip(resort: Resort, told: Telling) -> Text {

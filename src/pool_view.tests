@@ -1,7 +1,10 @@
-import ./screens { between, left, listing, meters, play_weeks, press, right, words_of }
+import ./screens {
+  between, boating_keys, left, listing, meters, play_weeks, press, right, words_of,
+}
 import ./view { App }
 
 fn expected_gossip(resort: Resort, chat: Chat) -> Text {
+  if chat.guests.size < 2 { return "Nobody to talk to." }
   told = chat.best_story else return "Nothing new. They discuss the weather."
   ruling = resort.ledger.rulings[told.ruling]
   name = resort.stays[ruling.guest].guest.name
@@ -15,14 +18,31 @@ fn expected_gossip(resort: Resort, chat: Chat) -> Text {
 }
 
 test "the pool shows each group, talking about a ruling that was made" {
+  var moves = 0
+
   // A crowded pool scrolls at 24 rows.
-  for turn in play_weeks(4, rows: 60) {
-    if turn.game.scene is not :pool(_) { continue }
-    resort = turn.game.resort
-    for at, chat in turn.game.forecast().chats {
-      var names = chat.guests.map(id => resort.stays[id].guest.name)
-      if at == 0 { names[0] = "[{names[0]}]" }
-      expect turn.body.contains("{names.join(", ")} {expected_gossip(resort, chat)}")
+  for turn in play_weeks(4, rows: 60) + play_weeks(4, rows: 60, keys: boating_keys) {
+    :pool(afternoon) = turn.game.scene else continue
+    (resort, chats) = (turn.game.resort, turn.game.forecast().chats)
+    listed = afternoon.groups.flat_map(group => group)
+    for at, group in afternoon.groups {
+      names = group.map(id => {
+        var name = copy resort.stays[id].guest.name
+        if id == listed[moves.floor_mod(listed.size)] { name = "[{name}]" }
+        if afternoon.aboard.has(id) { "{name} (boat)" } else { name }
+      })
+
+      expect turn.body.contains("{names.join(", ")} {expected_gossip(resort, chats[at])}")
+    }
+
+    afloat = listed.filter(id => afternoon.aboard.has(id)).map(id => resort.stays[id].guest.name)
+    boat = words_of("Boat {afloat.join(", ")} {expected_gossip(resort, chats[chats.size - 1])}")
+    expect turn.body.contains(boat) == not afloat.is_empty()
+    match turn.key {
+      '<' => moves -= 1
+      '>' => moves += 1
+      '\r' => moves = 0
+      else => {}
     }
   }
 }
@@ -74,7 +94,7 @@ fn expected_total(prices: [Int], funds: Int) -> Text {
 }
 
 test "the forecast that's on the screen at Enter is just what that evening's verdicts bring" {
-  turns = play_weeks(8, rows: 60)
+  turns = play_weeks(8, rows: 60) + play_weeks(8, rows: 60, keys: boating_keys)
   var verdicts = Set<Text>()
   for at, turn in turns {
     if turn.game.scene is not :pool(_) or turn.key != '\r' { continue }
@@ -186,5 +206,64 @@ test "the pool's frames are as wide as the desk's, and its key help fits" {
   (desk, lines) = (screen_after("").lines(), screen_after(monday).lines())
   expect lines[1..23].all(line => line.trim_end().char_count() == desk[1].trim_end().char_count())
   expect lines[23].trim_end()
-    == "← → select  enter back to the desk  p policy so far  ? rules  q resign"
+    == "← → select  b boat  enter back to the desk  p policy so far  ? rules  q resign"
+}
+
+test "a guest who's alone on the boat tells nobody, and getting off undoes it all" {
+  screen = words_of(screen_after("{monday}{right}b"))
+  expect screen.contains("Mr. Eriksen, [Mrs. Kowalski] (boat), Ms. Farouk “All ")
+  expect screen.contains(
+    "Boat Mrs. Kowalski Nobody to talk to. Tonight: no winners. Boat tickets: 6"
+  )
+  expect screen_after("{monday}{right}bb") == screen_after(monday + right)
+  expect screen_after(monday).contains("Boat tickets: 7")
+}
+
+test "two passengers talk, and a third is refused" {
+  keys = "{monday}{right}b{right}{right}b"
+  expect words_of(screen_after(keys)).contains(words_of("""
+    Swim-up bar  [Mr. Quill] (boat), Capt. Silva
+                 Nobody to talk to.
+    Boat         Mrs. Kowalski, Mr. Quill
+                 “A whole free night for Mrs. Kowalski! Where are my shoes?”
+                 Mr. Quill will win a free night, citing Mrs. Kowalski.
+    Tonight: 1 winner, $200.
+    """))
+  refused = screen_after("{keys}{right}b")
+  expect refused.contains("The boat is full.") and refused.contains("Boat tickets: 5")
+  expect words_of(refused.replace("The boat is full.", "")) == words_of(screen_after(keys + right))
+  expect screen_after("{keys}{right}b{left}") == screen_after(keys)
+  challenge = screen_after("{keys}{right}b\r")
+  expect challenge.contains("Mr. Quill is back")
+  expect challenge.contains("Word got around: Mrs. Kowalski → Mr. Quill")
+}
+
+test "a passenger misses the story that's told ashore" {
+  keys = "{monday}{left}{right}b"
+  screen = screen_after(keys)
+  expect screen.contains("[Mr. Eriksen] (boat)")
+  expect screen.count(" will win ") == 1 and screen.contains("Ms. Farouk will win")
+  expect words_of(screen_after("{keys}\rg\r")).contains("Tuesday $2,100 left")
+}
+
+test "there's no eighth ticket" {
+  screen = screen_after("33333b{right}b\r".repeat(3) + "33333b{right}b")
+  expect screen.contains("No tickets left.") and screen.contains("Boat tickets: 0")
+  expect screen.count("(boat)") == 1
+}
+
+test "a full boat is the reason given, though the tickets have run out too" {
+  screen = screen_after("33333b\r" + "33333b{right}b\r".repeat(2) + "33333b{right}b{right}b")
+  expect screen.contains("The boat is full.") and screen.contains("Boat tickets: 0")
+}
+
+test "the rules, the policy and a resignation leave the pool as it was" {
+  (keys, stray) = ("{monday}{right}b{right}", "b{right}")
+  expect screen_after(keys + each("?{stray}\r", "p{stray}\r", "q{stray}n")) == screen_after(keys)
+}
+
+test "in a pool of 30, the list scrolls to the boat" {
+  keys = "{crowded_keys}b{right}b"
+  expect not screen_after(keys, crowded_seed).contains("│ Boat  ")
+  expect screen_after(keys + "\x1b[B".repeat(20), crowded_seed).contains("│ Boat  ")
 }

@@ -14,9 +14,12 @@ pub const left = "\x1b[D"
 pub const right = "\x1b[C"
 
 // Every scene gets every scene's keys. The offers are dear enough that the money often runs out.
-const keys = "112345gisl\r\r\r"
+const shore_keys = "112345gisl\r\r\r"
 
-pub fn play_weeks(count: u32, rows: Int = 24) -> List<Turn> {
+// These use the boat too. < and > stand for the arrows.
+pub const boating_keys = "112345gisl\r\r<>>>bbbb"
+
+pub fn play_weeks(count: u32, rows: Int = 24, keys: Str = shore_keys) -> List<Turn> {
   var turns = List<Turn>()
   for seed in 0..count {
     var app = App.new(seed), session = ui.Session.new((80, rows)), rng = random.new(seed)
@@ -24,7 +27,7 @@ pub fn play_weeks(count: u32, rows: Int = 24) -> List<Turn> {
     while app.game.scene is not :closed {
       game = app.game
       key = Char(keys[rng.below(keys.size)])
-      next = press(edit session, edit app, "{key}")
+      next = press(edit session, edit app, "{key}".replace("<", left).replace(">", right))
       (status, some(body)) = screen.cut('\n') else panic("the screen has only one line")
       turns.push(Turn {
         game,
