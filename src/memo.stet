@@ -1,7 +1,7 @@
 // The policy that the player created, written up as a memo.
 import unicode/wrapping
 import ./cases { Case, Inconvenience, Loyalty, Remedy, all_cases, max_nights }
-import ./game { Game }
+import ./game { Game, boat_tickets }
 import ./ledger { Ruling }
 import ./policy
 import ./resort { Resort }
@@ -20,23 +20,29 @@ type Standing = at_work | resigned | finished
 pub fn lines(game: Game) -> List<Line> {
   claim if game.scene is not :closed { fate never called }
 
-  write_up(game.resort, if game.scene is :closed { :finished } else { :at_work })
+  write_up(game.resort, game.tickets_used, if game.scene is :closed { :finished } else { :at_work })
 }
 
 // The memo that's printed when the player leaves.
 pub fn printout(game: Game) -> Text {
   claim if game.scene is not :closed { fate never called }
 
-  as_text(write_up(game.resort, if game.scene is :closed { :finished } else { :resigned }))
+  as_text(
+    write_up(
+      game.resort,
+      game.tickets_used,
+      if game.scene is :closed { :finished } else { :resigned },
+    )
+  )
 }
 
-fn write_up(resort: Resort, standing: Standing) -> List<Line> {
+fn write_up(resort: Resort, tickets_used: Size, standing: Standing) -> List<Line> {
   if resort.stays.is_empty() {
     return [:plain("You made no rulings. It's the only safe policy.")]
   }
 
   sections: List<List<Line>> = [
-    summary(resort, standing),
+    summary(resort, tickets_used, standing),
     entitlements(resort),
     chart(resort.ledger.rulings),
     secrets(resort),
@@ -66,7 +72,7 @@ fn paragraph(words: Str, lead: Str = "") -> List<Line> {
   List.filled_by(rows.size, at => Line.plain("{if at == 0 { lead } else { indent }}{rows[at]}"))
 }
 
-fn summary(resort: Resort, standing: Standing) -> List<Line> {
+fn summary(resort: Resort, tickets_used: Size, standing: Standing) -> List<Line> {
   rating = reviews.rating(resort) else panic("there has been a guest")
   ledger = resort.ledger
   lost = resort.hearings.count(hearing => hearing.verdict is not :dismissed)
@@ -77,9 +83,14 @@ fn summary(resort: Resort, standing: Standing) -> List<Line> {
     :finished => "Rating: {rating} stars. {fate(rating.tenths)}"
   }
 
-  paragraph(
+  var section = paragraph(
     "You spent {spent} on {resort.stays.size.with_noun("guest")}, and lost {lost} of {resort.hearings.size.with_noun("challenge")}."
   ) + paragraph(appraisal)
+  if tickets_used > 0 {
+    section += paragraph("You used {tickets_used} of {boat_tickets} boat tickets.")
+  }
+
+  section
 }
 
 table fate(tenths: Int) -> Str {

@@ -1,9 +1,11 @@
+import extra/term_ui as ui
 import ./fixtures { middling, strongest, visitor, weakest }
 import ./guests { Guest }
-import ./screens { between, listing, play_weeks, words_of }
+import ./screens { between, listing, play_weeks, press, right, words_of }
+import ./view { App }
 
 // The memo for a week that ended with these books.
-fn text(resort: Resort) -> Text { as_text(write_up(resort, :finished)) }
+fn text(resort: Resort) -> Text { as_text(write_up(resort, 0, :finished)) }
 
 test "the memo for a short week" {
   var resort = Resort.new(500)
@@ -79,6 +81,22 @@ test "in every scene of a week, the rating is only so far, and to leave is to re
       expect shown == "You made no rulings. It's the only safe policy." and printed == shown
     }
   }
+}
+
+test "the line under the rating counts the tickets of boats that have sailed" {
+  last_ticket = "33333b{right}b\r".repeat(3) + "33333b{right}b"
+  (keys, spent, line) = each(
+    ("51111{right}b", "$200", ""),
+    ("51111{right}bb\r", "$200", ""),
+    ("51111{right}b\r", "$200", "You used 1 of 7 boat tickets."),
+    (last_ticket, "$1,200", "You used 6 of 7 boat tickets."),
+    ("{last_ticket}\r", "$1,200", "You used 7 of 7 boat tickets."),
+  )
+  var app = App.new(9), session = ui.Session.new((80, 24))
+  shown = press(edit session, edit app, "\r{keys}p").lines()
+  expect shown[4].contains("Rating so far") and shown[5].replace("┃", "").trim() == line
+  printed = printout(app.game).lines()
+  expect printed[2].starts_with("You spent {spent} of") and printed[4] == line
 }
 
 test fate {

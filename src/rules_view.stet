@@ -1,6 +1,6 @@
 // How to play.
 import extra/term_ui as ui
-import ./game { budget, complaints_per_day }
+import ./game { boat_seats, boat_tickets, budget, complaints_per_day }
 import ./widgets { speech, strong }
 
 pub fn show() {
@@ -16,6 +16,10 @@ pub fn show() {
     rule(
       "Afternoon",
       "Guests swap stories at the pool, their own and any they've heard, until they check out.",
+    )
+    rule(
+      "The boat",
+      "The pool forecasts tonight's winners. Before they talk, pick a guest with ← → and press b to ship them out. Passengers only talk to each other. {boat_seats} seats a day, {boat_tickets} free tickets a week.",
     )
     rule(
       "Evening",

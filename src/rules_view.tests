@@ -15,6 +15,13 @@ test "the opening page warns of walkouts, and fits 80 by 24 without scrolling" {
   expect page.contains("╭") and page.contains("╰")
 }
 
+test "the opening page explains the boat" {
+  rule = between(words_of(opening_page()), "The boat", "Evening")
+  for words in ["← →", "press b", "only talk to each other", "2 seats", "7 free tickets"] {
+    expect rule.contains(words)
+  }
+}
+
 // A new kind of verdict needs a row here, and so some words on the page.
 table words_for(verdict: Verdict) -> Str {
   :upheld    => "you pay for the same remedy in full, and lose a star"

@@ -30,9 +30,14 @@ fn main() {
   terminal.add("\r2".bytes)
   wait_for(terminal, edit screen, "$2,475 left")
 
+  // Monday's last guest at the pool takes the boat.
+  terminal.add("2222\x1b[Db".bytes)
+  wait_for(terminal, edit screen, "] (boat)")
+
   // Each scene ignores the others' keys, so every round of these gets the week further on.
   terminal.add("g\r231".repeat(250).bytes)
   wait_for(terminal, edit screen, "on 35 guests")
+  wait_for(terminal, edit screen, "You used 1 of 7 boat tickets.")
   terminal.add("q".bytes)
   wait_for(terminal, edit screen, "To try this week again, pass --seed ")
 
