@@ -59,7 +59,7 @@ fn offer_row(resort: Resort, guest: Guest, remedy: Remedy) {
 }
 
 fn risk(resort: Resort, case: Case, remedy: Remedy) -> Run {
-  is_stingy = policy.owed(resort.ledger.rulings, case).is_more_than(remedy)
+  is_stingy = policy.owed(resort.remembered_rulings(), case).is_more_than(remedy)
   var warnings = List<Text>()
   if is_stingy { warnings.push("below precedent") }
   match resort.could_cite(case, remedy) {
@@ -79,10 +79,18 @@ fn show_advice(resort: Resort, case: Case) {
     else => "Your rulings leave a gap here."
   })
 
-  if policy.best_precedent(rulings, case) is some(ruling) and ruling.remedy is not :apology {
+  remembered = resort.remembered_rulings()
+  if policy.best_precedent(remembered, case) is some(ruling) and ruling.remedy is not :apology {
     ui.text("{resort.guest(ruling.guest).name} got {ruling.remedy.phrase} with no better a case.")
   } else {
     ui.text("This guest has nothing to cite, yet.")
+  }
+
+  // A precedent that beats all the remembered ones has to be a forgotten one.
+  if policy.best_precedent(rulings, case) is some(ruling)
+      and ruling.remedy.is_more_than(policy.owed(remembered, case)) {
+    name = resort.guest(ruling.guest).name
+    ui.text("Nobody here remembers that {name} got {ruling.remedy.phrase}.")
   }
 }
 

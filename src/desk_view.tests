@@ -1,5 +1,9 @@
 import ./guests { Temper }
-import ./screens { between, listing, meters, play_weeks, star_row, words_of }
+import ./ledger { Ruling }
+import ./screens {
+  between, boating_keys, left, listing, meters, play_weeks, press, right, star_row, words_of,
+}
+import ./view { App }
 
 const offers: List<(Char, Remedy)> = [
   ('1', :apology),
@@ -31,11 +35,27 @@ test "the desk shows the case of the guest who's there" {
   }
 }
 
+data Memory { remembered: List<Ruling> = [], forgotten: List<Ruling> = [] }
+
+fn sort_rulings(resort: Resort) -> Memory {
+  var knowers: List<List<Size>> = resort.ledger.rulings.map(ruling => [ruling.guest])
+  var memory = Memory {}
+  for told in resort.tellings { knowers[told.ruling].push(told.listener) }
+  for at, ruling in resort.ledger.rulings {
+    if knowers[at].any(id => resort.is_staying(id)) {
+      memory.remembered.push(ruling)
+    } else {
+      memory.forgotten.push(ruling)
+    }
+  }
+
+  memory
+}
+
 fn expected_warnings(resort: Resort, case: Case, remedy: Remedy) -> Text {
   var warnings = List<Text>(), envious = List<Text>()
-  if resort.ledger.rulings.any(
-    ruling => case.is_at_least(ruling.case) and ruling.remedy.price > remedy.price
-  ) {
+  if sort_rulings(resort).remembered
+      .any(ruling => case.is_at_least(ruling.case) and ruling.remedy.price > remedy.price) {
     warnings.push("below precedent")
   }
 
@@ -69,7 +89,7 @@ fn expected_receipt(resort: Resort) -> Text {
 }
 
 test "each offer has its own price, stars and warnings" {
-  turns = play_weeks(6)
+  turns = play_weeks(6) + play_weeks(3, keys: boating_keys)
   for turn in turns {
     :complaint(guest) = turn.game.scene else continue
     resort = turn.game.resort
@@ -103,25 +123,69 @@ table expected_outlook(sign_of_gap: Int) -> Str {
   else => "Your rulings contradict each other here."
 }
 
-test "the desk names the best ruling that this guest could cite" {
+// The price of the dearest favor that this case could cite, and who got it first.
+fn dearest(resort: Resort, rulings: [Ruling], case: Case) -> (Int, Text) {
+  var price = 0, words = ""
+  for ruling in rulings {
+    remedy = listing(ruling.remedy)
+    if case.is_at_least(ruling.case) and remedy.price > price {
+      price = remedy.price
+      words = "{resort.stays[ruling.guest].guest.name} got {remedy.phrase}"
+    }
+  }
+
+  (price, words)
+}
+
+fn expected_advice(resort: Resort, case: Case) -> Text {
+  memory = sort_rulings(resort)
+  (price, story) = dearest(resort, memory.remembered, case)
+  (lost_price, lost_story) = dearest(resort, memory.forgotten, case)
+  advice: Text = if price == 0 {
+    "This guest has nothing to cite, yet."
+  } else {
+    "{story} with no better a case."
+  }
+
+  if lost_price > price { "{advice} Nobody here remembers that {lost_story}." } else { advice }
+}
+
+test "the desk names the best ruling that this guest could cite, and a better one that's forgotten" {
   var outlooks = Set<Text>()
-  for turn in play_weeks(3) {
+  turns = play_weeks(3) + play_weeks(8, keys: boating_keys)
+  for turn in turns {
     :complaint(guest) = turn.game.scene else continue
     resort = turn.game.resort
     outlook = expected_outlook(policy.gap(resort.ledger.rulings, guest.case).sign())
     outlooks.add(outlook)
     advice = between(turn.body, "Precedent {outlook}", "Your offer")
-    citable = resort.ledger.rulings.filter(ruling => guest.case.is_at_least(ruling.case))
-    best_price = citable.map(ruling => ruling.remedy.price).max() else 0
-    if best_price == 0 {
-      expect advice == "This guest has nothing to cite, yet."
-    } else {
-      expect citable.filter(ruling => ruling.remedy.price == best_price).any(ruling => {
-        name = resort.stays[ruling.guest].guest.name
-        advice == "{name} got {listing(ruling.remedy).phrase} with no better a case."
-      })
-    }
+    expect advice == expected_advice(resort, guest.case)
   }
 
   expect outlooks.size == 3
+  for rare in ["yet. Nobody here remembers", "a case. Nobody here remembers"] {
+    expect turns.any(turn => turn.body.contains(rare))
+  }
+}
+
+test "a free night that left by boat is forgotten at the desk, but not in the policy" {
+  var app = App.new(9), session = ui.Session.new((80, 24))
+  desk = words_of(press(edit session, edit app, "\r51111{right}b\r"))
+  expect desk.contains("Tuesday $2,300 left") and desk.contains("Ms. Jolly")
+  expect between(desk, "Precedent", "Your offer") == words_of("""
+    Your rulings contradict each other here.
+    This guest has nothing to cite, yet.
+    Nobody here remembers that Mrs. Kowalski got a free night.
+    """)
+  expect not desk.contains("below precedent")
+  page = press(edit session, edit app, "p")
+  expect page.contains("§1  Free night for anyone, over any complaint at all.")
+  expect page.contains("You used 1 of 7 boat tickets.")
+}
+
+test "one guest who heard of a ruling keeps it alive" {
+  var app = App.new(9), session = ui.Session.new((80, 24))
+  desk = press(edit session, edit app, "\r51111{left}{right}b\rg\r")
+  expect desk.contains("Ms. Jolly") and not desk.contains("Nobody here remembers")
+  expect between(desk, "[1]", "[5]").count("below precedent") == 4
 }

@@ -178,6 +178,18 @@ fn Resort.is_known_to(self, id: GuestId, ruling: RulingId) -> Bool {
   @ruling(ruling).guest == id or @how_heard(id, ruling) is not none
 }
 
+// A ruling is forgotten once nobody who's staying knows it.
+fn Resort.is_remembered(self, ruling: RulingId) -> Bool {
+  claim result == any id: GuestId { @is_here(id) and @knows(id, ruling) }
+
+  @is_staying(@ruling(ruling).guest)
+    or @tellings.any(told => told.ruling == ruling and @is_staying(told.listener))
+}
+
+pub fn Resort.remembered_rulings(self) -> List<Ruling> {
+  @ruling_ids().filter(ruling => @is_remembered(ruling)).map(ruling => @ruling(ruling))
+}
+
 // The dearest favor that a guest knows of, and among equals the earliest made.
 pub fn Resort.best_story(self, id: GuestId) -> Ruling? {
   known = @ruling_ids().filter(ruling => @is_known_to(id, ruling)).map(ruling => @ruling(ruling))
