@@ -34,6 +34,11 @@ pub type Game {
 }
   claim @resort.ledger.budget == budget
   claim if @scene is :pool(afternoon) { afternoon.has_everyone(@resort) }
+  // No more than two guests sail in a day, or seven in a week.
+  claim @tickets_used <= 7
+  claim if @scene is :pool(afternoon) {
+    afternoon.aboard.size <= 2 and @tickets_used + afternoon.aboard.size <= 7
+  }
   // The guest who's challenging is still here, and was told the story that they cite.
   claim if @scene is :challenge(story) {
     @resort.tellings.get(story) is some(told) and @resort.is_here(told.listener)
@@ -47,6 +52,8 @@ pub type Game {
     @resort.tellings.get(hearing.story) is some(told)
       and not @resort.could_win(hearing.guest, @resort.ledger.rulings[told.ruling].remedy)
   }
+  // A challenger who's going to win cites the story that was forecast.
+  claim if @scene is :challenge(story) { @resort.is_bluff_or_due(story) }
   // Neither a day nor the week ends while a guest who's here knows that they were treated worse.
   claim every method {
     if @resort.today != old @resort.today or (@scene is :closed and old @scene is not :closed) {
@@ -56,15 +63,18 @@ pub type Game {
 
 pub fn Game.new(seed: u32) -> Game {
   claim result.scene is :complaint(_) and result.resort.ledger.rulings.is_empty()
-  claim result.resort.today is :monday
+  claim result.resort.today is :monday and result.tickets_used == 0
 
-  var game = Game { resort: Resort.new(budget), scene: :closed, rng: random.new(seed) }
-  game.call_next_guest()
-  game
+  resort = Resort.new(budget)
+  var rng = random.new(seed)
+  guest = next_guest(resort, edit rng)
+  Game { resort, scene: :complaint(guest), rng }
 }
 
-pub fn Game.settled_today(self) -> Size {
-  @resort.stays.count(stay => stay.arrived == @resort.today)
+pub fn Game.settled_today(self) -> Size { arrivals_today(@resort) }
+
+fn arrivals_today(resort: Resort) -> Size {
+  resort.stays.count(stay => stay.arrived == resort.today)
 }
 
 // Settles the complaint at the desk, unless the remedy costs more than is left.
@@ -85,10 +95,16 @@ pub fn Game.offer(edit self, remedy: Remedy) {
   // No story passes at the desk, or as the pool opens.
   claim @resort.tellings == old @resort.tellings
 
+  // The pool opens with an empty boat.
+  claim @tickets_used == old @tickets_used
+  claim if old @scene is :complaint(_) and @scene is :pool(afternoon) {
+    afternoon.aboard.is_empty()
+  }
+
   :complaint(guest) = @scene else return
   if not @resort.settle(guest, remedy) { return }
   if @settled_today() < complaints_per_day {
-    @call_next_guest()
+    @scene = :complaint(next_guest(@resort, edit @rng))
   } else {
     @scene = :pool(pool.gather(@resort, edit @rng))
   }
@@ -106,6 +122,15 @@ pub fn Game.reply(edit self, reply: Reply) {
     identical(self, old self)
   }
 
+  // It's won just if it was forecast, and the rest of the forecast stands, however it ends.
+  claim if old @scene is :challenge(story) and @scene is :verdict(hearing) {
+    (hearing.verdict is not :dismissed) == (old @resort).is_due(story) and every other: TellingId {
+      @resort.is_due(other) == ((old @resort).is_due(other) and other != story)
+    }
+  }
+
+  claim @tickets_used == old @tickets_used
+
   if @scene is :challenge(story) { @scene = :verdict(@resort.hear(story, reply)) }
 }
 
@@ -118,6 +143,23 @@ pub fn Game.tickets_left(self) -> Int { boat_tickets - @tickets_used - @seats_ta
 // Puts a guest at the pool aboard the boat, or takes them off again.
 pub fn Game.toggle_boat(edit self, id: GuestId) -> Refusal? {
   require @resort.is_staying(id)
+
+  // The books and the luck of the week are left alone, and a refusal changes nothing at all.
+  claim @resort == old @resort and identical(@rng, old @rng) and @tickets_used == old @tickets_used
+  claim if old @scene is :pool(before) and result is none {
+    @scene is :pool(now) and now.groups == before.groups and every other: GuestId {
+      now.aboard.has(other) == (before.aboard.has(other) != (other == id))
+    }
+  } else {
+    identical(self, old self)
+  }
+
+  // Anyone may get off, and may board while there's a seat and a ticket.
+  claim if old @scene is :pool(before) {
+    (result is none)
+      == (before.aboard.has(id)
+        or (before.aboard.size < 2 and @tickets_used + before.aboard.size < 7))
+  }
 
   :pool(afternoon) = @scene else return none
   var aboard = afternoon.aboard
@@ -156,6 +198,24 @@ pub fn Game.move_on(edit self) {
   claim @resort.ledger == old @resort.ledger and @resort.has_same_records((old self).evening())
   claim if old @scene is not :pool(_) | :verdict(_) { identical(self, old self) }
 
+  // No story passes between boat and shore, and the passengers' tickets are spent.
+  claim if old @scene is :pool(afternoon) {
+    @tickets_used == old @tickets_used + afternoon.aboard.size
+      and every at in (old @resort).tellings.size..@resort.tellings.size {
+        told = @resort.tellings[at]
+        afternoon.aboard.has(told.teller) == afternoon.aboard.has(told.listener)
+      }
+  } else {
+    @tickets_used == old @tickets_used
+  }
+
+  // Each win that's forecast stays due until it's heard, and the evening doesn't end before that.
+  claim if old @scene is :pool(_) | :verdict(_) {
+    every story: TellingId {
+      (old self).evening().is_due(story) == (@scene is :challenge(_) and @resort.is_due(story))
+    }
+  }
+
   // While a guest who's here knows that they were treated worse, someone comes to the desk.
   claim if old @scene is :pool(_) | :verdict(_) and not (old self).evening().is_at_peace() {
     @scene is :challenge(story) and (old self).evening().next_challenge() == story
@@ -175,27 +235,26 @@ pub fn Game.move_on(edit self) {
   }
 
   if @scene is not :pool(_) | :verdict(_) { return }
-  @tickets_used += @seats_taken()
-  @resort = @evening()
-  if @resort.next_challenge() is some(story) { @scene = :challenge(story) } else { @end_day() }
+  (@resort, @tickets_used) = (@evening(), @tickets_used + @seats_taken())
+  if @resort.next_challenge() is some(story) {
+    @scene = :challenge(story)
+  } else if @resort.start_next_day() {
+    @scene = :complaint(next_guest(@resort, edit @rng))
+  } else {
+    @scene = :closed
+  }
 }
 
 // Every second complaint of the day aims at a gap in the precedents. The rest are left to chance,
 // since a case in a gap can seldom cite anything.
-fn Game.possible_cases(self) -> List<Case> {
-  if @settled_today() % 2 == 0 { return all_cases }
-  gaps = policy.widest_gaps(@resort.ledger.rulings)
+fn possible_cases(resort: Resort) -> List<Case> {
+  if arrivals_today(resort) % 2 == 0 { return all_cases }
+  gaps = policy.widest_gaps(resort.ledger.rulings)
   if gaps.is_empty() { all_cases } else { gaps }
 }
 
-fn Game.call_next_guest(edit self) {
-  cases = @possible_cases()
-  case = cases[@rng.below(cases.size)]
-  @scene = :complaint(cast.new_guest(case, @resort.stays.map(stay => stay.guest), edit @rng))
-}
-
-fn Game.end_day(edit self) {
-  proved require (@scene is :pool(_) | :verdict(_)) and @resort.is_at_peace()
-
-  if @resort.start_next_day() { @call_next_guest() } else { @scene = :closed }
+fn next_guest(resort: Resort, edit rng: random.Rng) -> Guest {
+  cases = possible_cases(resort)
+  case = cases[rng.below(cases.size)]
+  cast.new_guest(case, resort.stays.map(stay => stay.guest), edit rng)
 }

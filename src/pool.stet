@@ -39,6 +39,17 @@ pub fn Afternoon.passengers(self) -> List<GuestId> { @guests().filter(id => @abo
 
 // Who will really talk: what's left of each group ashore, and last the boat, even if it's empty.
 pub fn Afternoon.parties(self) -> List<List<GuestId>> {
+  claim result.size == @groups.size + 1
+  claim every at, group in @groups {
+    every id: GuestId {
+      result[at].has(id) == (group.has(id) and not @aboard.has(id))
+    }
+  }
+
+  claim every id: GuestId {
+    result[@groups.size].has(id) == (@aboard.has(id) and any group in @groups { group.has(id) })
+  }
+
   @groups.map(group => group.filter(id => not @aboard.has(id))) + [@passengers()]
 }
 

@@ -52,6 +52,7 @@ pub fn show(edit game: Game, afternoon: Afternoon, edit selection: Selection) {
     selection = Selection { place: (selection.place + 1) % guests.size }
   }
 
+  // allow(slow-guard): it only runs when the key is pressed.
   if ui.is_pressed(:char('b'), help: "boat") { selection.refusal = game.toggle_boat(selected) }
   if ui.is_pressed(:enter, help: "back to the desk") {
     game.move_on()

@@ -259,6 +259,27 @@ pub spec fn Resort.is_at_peace(self) -> Bool {
   every told in @tellings { not (@is_here(told.listener) and @was_wronged(told)) }
 }
 
+// The rule in NOTES.md: a guest cites the dearest remedy, and among equals the first they heard of.
+spec fn Resort.is_cited_before(self, story: TellingId, other: TellingId) -> Bool {
+  (some(told), some(other_told)) = (@tellings.get(story), @tellings.get(other)) else return false
+  price = @ledger.rulings[told.ruling].remedy.price
+  other_price = @ledger.rulings[other_told.ruling].remedy.price
+  price > other_price or (price == other_price and story <= other)
+}
+
+// Of the stories that would win for a guest who's here, this is the one that they'll cite.
+pub spec fn Resort.is_due(self, story: TellingId) -> Bool {
+  told = @tellings.get(story) else return false
+  @is_here(told.listener) and @was_wronged(told) and every at, other in @tellings {
+    if other.listener == told.listener and @was_wronged(other) { @is_cited_before(story, at) }
+  }
+}
+
+// A challenge with this story would lose, or is the very one that its guest is due to win.
+pub spec fn Resort.is_bluff_or_due(self, story: TellingId) -> Bool {
+  @tellings.get(story) is some(told) and (not @was_wronged(told) or @is_due(story))
+}
+
 // Some ruling that the guest has heard of would win them this remedy.
 pub spec fn Resort.could_win(self, id: GuestId, remedy: Remedy) -> Bool {
   any told in @tellings {
@@ -307,9 +328,24 @@ fn Resort.has_winning_story(self, id: GuestId, remedy: Remedy) -> Bool {
 // The story that a guest will win with this evening: the dearest that they can, and among equals
 // the first that they heard. Bluffs and the desk's funds make no difference to it.
 pub fn Resort.coming_win(self, id: GuestId) -> TellingId? {
+  claim if result is some(story) { @is_due(story) and @tellings[story].listener == id }
+  claim every story, told in @tellings {
+    if told.listener == id and @is_due(story) { result == story }
+  }
+
   if not @is_staying(id) { return none }
   var best: TellingId? = none
   for story, told in @tellings {
+    invariant if best is some(found) {
+      found < story and @tellings[found].listener == id and @was_wronged(@tellings[found])
+    }
+
+    invariant every at in 0..story {
+      if @tellings[at].listener == id and @was_wronged(@tellings[at]) {
+        best is some(found) and @is_cited_before(found, at)
+      }
+    }
+
     if told.listener != id or not @would_win(told) { continue }
     if best is some(other) and not @cited(story).remedy.is_more_than(@cited(other).remedy) {
       continue
@@ -346,6 +382,9 @@ pub fn Resort.next_challenge(self) -> TellingId? {
 
   // Nobody bluffs for a remedy that they could win.
   claim if result is some(story) { not @is_needless_bluff(@tellings[story]) }
+
+  // Nobody wins with any story but the one that was forecast.
+  claim if result is some(story) { @is_bluff_or_due(story) }
 
   // Nobody is heard ahead of a guest who's owed something dearer.
   claim if result is some(story) {
