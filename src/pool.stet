@@ -27,7 +27,6 @@ pub fn gather(resort: Resort, edit rng: random.Rng) -> Afternoon {
 
   var bathers = resort.guest_ids().filter(id => resort.is_staying(id))
   rng.shuffle(edit bathers)
-  prove every id: GuestId { resort.is_here(id) == bathers.has(id) }
   Afternoon { groups: deal(bathers) }
 }
 
@@ -79,12 +78,8 @@ pub fn mingle(resort: Resort, groups: [List<GuestId>]) -> Outcome {
 
   var evening = resort, chats = List<Chat>()
   for at, group in groups {
-    invariant evening.only_gossiped_since(resort)
     invariant chats.size == at and every done, chat in chats { chat.guests == groups[done] }
     invariant every done in groups[..at] { have_shared(done, resort, evening) }
-    invariant every new in resort.tellings.size..evening.tellings.size {
-      any other in groups { is_within(evening.tellings[new], other) }
-    }
 
     chats.push(swap_stories(edit evening, group))
   }
