@@ -11,6 +11,10 @@ and at the end the game prints the policy that you accidentally created:
     §1  Upgrade for anyone, over anything serious or worse.
           See Mrs. Finch, Monday: “The air conditioner is making snow.”
 
+Each afternoon the pool forecasts who will win that evening, and waits. You can send up to two guests
+out on the glass-bottom boat, where they only talk to each other, but you have seven tickets for the
+week. A ruling that nobody who's staying knows is forgotten, though it stays in your policy.
+
 ## Playing
 
     stet build
@@ -22,7 +26,9 @@ and at the end the game prints the policy that you accidentally created:
 | `1` to `5` | Offer an apology ($0), breakfast ($25), dinner ($60), an upgrade ($110) or a free night ($200) |
 | `g` | Give in to a challenge |
 | `i`, `s`, `l` | Tell a challenger that their case is weaker on inconvenience, stay or loyalty |
-| Enter | Go on |
+| ←, → | Select a guest at the pool |
+| `b` | Put the selected guest aboard the boat, or take them off |
+| Enter | Go on. At the pool, that sails the boat and lets the stories pass |
 | `p`, `?` | See the policy so far, or the rules |
 | ↑, ↓ | Scroll |
 | `q` | Quit and print the policy. Before the week is over, that's resigning: `y` confirms, and head office gives no verdict |
@@ -40,10 +46,17 @@ redirected. Nothing is saved.
   you then get, and what you're told before that, are only tested.
 - A guest is staying on as many days as they have nights, counting from their complaint. They only
   leave sooner if they win a challenge that you can't pay for.
-- Everyone who's staying is at the pool, and nobody else is. Each leaves knowing every ruling that
-  anyone in their group knew, and no story is ever forgotten. A story only passes between two guests
-  who are in a group together. That the groups are twos and threes, with nobody in two of them, is only
-  tested.
+- Everyone who's staying is at the pool, and nobody else is. Stories pass only when you leave it. Each
+  guest then knows every ruling that anyone with them knew, ashore in their group or on the boat, and no
+  guest ever forgets one. A story only passes between two guests who are together. That the groups are
+  twos and threes, with nobody in two of them, is only tested.
+- No story passes between boat and shore that afternoon. No more than two guests sail in a day, or seven
+  in a week. Within those limits anyone may board, and anyone may get off.
+- Boarding and getting off change nothing but who's aboard, so not the books, the groups or the luck of
+  the draw. A refusal changes nothing in the game.
+- The forecast is exact. A challenge is won just if it was forecast, for that guest and that ruling. No
+  verdict changes the rest of the forecast, and the evening doesn't end until all of it has been heard.
+  Putting it into words and adding it up are only tested.
 - A challenger is still staying, and cites a ruling that's already in the books, and that reached them
   by an unbroken chain of guests from the one who got it. No ruling is ever changed or withdrawn.
 - Your reply decides the challenge that's at the desk. It succeeds exactly when the guest's case is at
@@ -67,9 +80,15 @@ which offer or reply. Nor do they say that the game never crashes, or that a wee
   and the verdicts are compared with the books word for word, and each key with what it then did.
   On a short terminal, each scene and page is checked to open at its top. The rules page is checked to
   fit, and to cover each way that a challenge can end.
+- **The pool.** The forecast on the screen at Enter, and its total, are compared with that evening's
+  verdicts, and each guest's card with the books. A pool of 30 is gone through at 80 by 24.
+- **Forgotten rulings.** The desk's warnings and advice are compared with a plain account of who
+  remembers what.
+- **Seeds replay as they did before the boat,** if none sails. Forty weeks' guests, groups and verdicts
+  are compared with a record from then, with and without guests boarding and getting off.
 - **The printed policy.** Its clauses and chart are read back, and compared with the rulings for all
   140 cases, after each possible single ruling and after generated weeks. The screen shows the same text,
-  except that only the printout says that you resigned.
+  except that only the printout says that you resigned. The count of boat tickets is checked on examples.
 - **Gaps and bluffs** are compared with plain accounts of their rules, for all 140 cases.
 - **The amounts on the price list, the reviews and the rating** are checked on examples. Over whole
   weeks, a verdict is checked to say that they'll remember just when it takes more stars than the review
@@ -80,5 +99,5 @@ which offer or reply. Nor do they say that the game never crashes, or that a wee
   program. Scripted players check that minding your precedents beats simpler ways to play.
 
 ## What's checked as it runs
-That a guest, a ruling or a story that's looked up exists, and that there's a name left for each new
-guest.
+That a guest, a ruling or a story that's looked up exists, that there's a name left for each new
+guest, that whoever boards the boat is staying, and that a forecast is only asked for at the pool.
