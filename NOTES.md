@@ -1,7 +1,11 @@
 # Notes
 
 ## Open questions
-None.
+- Should `u` at a morning's first complaint take back yesterday's last offer? For now it says "Nothing to take
+  back." It's meant to go back one step only, and reaching that offer would also recall a boat that has sailed,
+  untell the pool's stories and undo the evening's replies and verdicts.
+- When should `u` be refused at the pool? The card can say "Nothing to take back.", but the pool always opens
+  on an offer that can be taken back, so no player sees it there.
 
 ## Rules that must always hold
 1. Each remedy costs me exactly its listed price, and nothing else costs me anything.
@@ -18,6 +22,9 @@ None.
     seven in a week.
 11. If no boat sails, a seed and keys give the same guests, groups and verdicts as they did before there was a
     boat, whoever I put aboard and took off.
+12. Once an offer is taken back, the week goes on exactly as if I'd never made it: the same later keys give the
+    same guests, groups, verdicts and printed policy.
+13. A `u` that's refused changes nothing in the game.
 
 ## Other rules
 - A guest complains on the first day of their stay. They're at the pool, and can come back to the
@@ -28,6 +35,8 @@ None.
   in the list, and not under Boat. The heads in the water are those of the guests ashore.
 - A refusal to board stays on the card until the selection moves or the pool is left.
 - Reading the policy or the rules keeps the selection and the passengers. Resigning at the pool sails no boat.
+- Leaving the pool makes the day's last offer final, even if nobody comes back that evening.
+- An offer that's over budget leaves "You snatch back …" or "Nothing to take back." under the offers.
 - A guest knows their own rulings, including those that they won, and the ones that they've been told. Someone
   who has walked out isn't staying, so they keep no ruling from being forgotten.
 - "Nobody here remembers" appears when a forgotten ruling is dearer than any remembered one that the guest
