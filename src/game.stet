@@ -26,11 +26,18 @@ pub type Scene =
   | verdict(Hearing)
   | closed
 
+pub data Offer { guest: Guest, remedy: Remedy }
+
+// An offer, with the books and the luck of the draw as they were just before it. The books are
+// frozen because the game is copied at every key.
+type Checkpoint { offer: Offer, resort: Frozen<Resort>, rng: random.Rng }
+
 pub type Game {
   pub readonly resort: Resort,
   pub readonly scene: Scene,
   pub readonly tickets_used: Size = 0,  // on boats that have sailed
   rng: random.Rng,
+  checkpoint: Checkpoint? = none,  // while the last offer can be taken back
 }
   claim @resort.ledger.budget == budget
   claim if @scene is :pool(afternoon) { afternoon.has_everyone(@resort) }
@@ -102,12 +109,22 @@ pub fn Game.offer(edit self, remedy: Remedy) {
   }
 
   :complaint(guest) = @scene else return
+  before = Frozen.of(@resort)
   if not @resort.settle(guest, remedy) { return }
+  @checkpoint = Checkpoint { offer: Offer { guest, remedy }, resort: before, rng: @rng }
   if @settled_today() < complaints_per_day {
     @scene = :complaint(next_guest(@resort, edit @rng))
   } else {
     @scene = :pool(pool.gather(@resort, edit @rng))
   }
+}
+
+// Puts the week back as it was before the last offer, and returns that offer, unless it's final or
+// has already been taken back.
+pub fn Game.take_back(edit self) -> Offer? {
+  Checkpoint { offer, resort, rng } = try @checkpoint.take()
+  (@resort, @scene, @rng) = (resort.value, :complaint(offer.guest), rng)
+  offer
 }
 
 // Answers the challenge at the desk.
@@ -235,6 +252,7 @@ pub fn Game.move_on(edit self) {
   }
 
   if @scene is not :pool(_) | :verdict(_) { return }
+  @checkpoint = none  // An offer is final once its story may have got out.
   (@resort, @tickets_used) = (@evening(), @tickets_used + @seats_taken())
   if @resort.next_challenge() is some(story) {
     @scene = :challenge(story)

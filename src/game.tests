@@ -36,6 +36,63 @@ test "stories pass when the pool is left, and not when it opens" {
   expect game.resort.tellings == foretold and foretold.size == 3 * 2 + 2
 }
 
+test "only the last offer can be taken back, and only once" {
+  var game = Game.new(9)
+  expect game.take_back() is none
+  game.offer(:free_night)
+  before = game
+  game.offer(:dinner)
+  expect game.take_back() is some(offer)
+    and offer.guest.name == "Mr. Eriksen"
+    and offer.remedy == :dinner
+  expect game.take_back() is none
+  expect game.scene == before.scene and game.resort == before.resort
+}
+
+test "an offer is final once the pool is left, whether or not anyone comes back" {
+  var game = Game.new(9)
+  game.offer(each(:apology, :free_night))
+  for _ in 0..4 { game.offer(:apology) }
+  while game.scene is not :complaint(_) {
+    if game.scene is :challenge(_) { game.reply(:concede) } else { game.move_on() }
+    before = game
+    expect game.take_back() is none
+    expect game.scene == before.scene and game.resort == before.resort
+  }
+}
+
+test "a week with a slip before every offer goes just as one with none" (
+  seed: u32,
+  offers: [(Remedy, Remedy); 35],
+) {
+  var clumsy = Game.new(seed), careful = Game.new(seed)
+  for (slip, meant) in offers {
+    clumsy.offer_and_board(slip)
+    expect clumsy.take_back() is not none
+
+    clumsy.play_to_next_complaint(meant)
+    careful.play_to_next_complaint(meant)
+    expect clumsy.scene == careful.scene and clumsy.resort == careful.resort
+    expect clumsy.tickets_left() == careful.tickets_left()
+  }
+
+  expect clumsy.scene is :closed
+}
+
+// Apologizes if the remedy is over budget. If that opens the pool, its first guest boards the boat.
+fn Game.offer_and_board(edit self, wanted: Remedy) {
+  @offer(if @resort.ledger.can_afford(wanted) { wanted } else { :apology })
+  if copy @scene is :pool(afternoon) { _ = @toggle_boat(afternoon.guests()[0]) }
+}
+
+fn Game.play_to_next_complaint(edit self, wanted: Remedy) {
+  @offer_and_board(wanted)
+  while @scene is not :complaint(_) | :closed {
+    @reply(:concede)
+    @move_on()
+  }
+}
+
 test "the day's second and fourth complaints find the widest gap" (seed: u32, offers: [Remedy; 5]) {
   var game = Game.new(seed)
   for at, remedy in offers {
