@@ -9,7 +9,7 @@ import ./resort { Resort }
 import ./reviews
 import ./widgets { bad, faint, gold, meter, run, speech, star_run, strong }
 
-pub fn show(edit game: Game, guest: Guest) {
+pub fn show(edit game: Game, guest: Guest, edit notice: Text?) {
   title = "Front desk: complaint {game.settled_today() + 1} of {complaints_per_day}"
   ui.panel(title, gap: 1, padding: (1, 0), () => {
     ui.column(() => {
@@ -28,10 +28,13 @@ pub fn show(edit game: Game, guest: Guest) {
     padding: (1, 0),
     () => for remedy in Remedy.all { offer_row(game.resort, guest, remedy) },
   )
-  last_ruling(game.resort)
+  if notice is some(words) { ui.text("  {words}") } else { last_ruling(game.resort) }
 
   for remedy in Remedy.all {
-    if ui.is_pressed(:char(key_for(remedy))) { game.offer(remedy) }
+    if ui.is_pressed(:char(key_for(remedy))) and game.resort.ledger.can_afford(remedy) {
+      game.offer(remedy)
+      notice = none
+    }
   }
 }
 

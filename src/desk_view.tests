@@ -94,7 +94,7 @@ test "each offer has its own price, stars and warnings" {
     :complaint(guest) = turn.game.scene else continue
     resort = turn.game.resort
     rows = offers.map(((key, remedy)) => "[{key}] {expected_offer(resort, guest, remedy)}")
-    expect between(turn.body, "Your offer, and their review", "p policy so far")
+    expect between(turn.body, "Your offer, and their review", "u undo")
       == words_of("{rows.join(" ")} {expected_receipt(resort)}")
   }
 

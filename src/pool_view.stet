@@ -16,9 +16,9 @@ const spots: List<Text> = [
 // What a terminal of 24 rows leaves for the scene. With less, the list needs the water's room.
 const full_rows = 22
 
-// `place` is the selected guest's position in the list, and `refusal` is why they just couldn't
-// board.
-pub type Selection { place: Size = 0, refusal: Refusal? = none }
+// `place` is the selected guest's position in the list, and `refusal` is what their card says
+// about a key that was refused.
+pub type Selection { place: Size = 0, pub refusal: Text? = none }
 
 pub fn Selection.new() -> Selection { Selection {} }
 
@@ -53,8 +53,11 @@ pub fn show(edit game: Game, afternoon: Afternoon, edit selection: Selection) {
   }
 
   // allow(slow-guard): it only runs when the key is pressed.
-  if ui.is_pressed(:char('b'), help: "boat") { selection.refusal = game.toggle_boat(selected) }
-  if ui.is_pressed(:enter, help: "back to the desk") {
+  if ui.is_pressed(:char('b'), help: "boat") {
+    selection.refusal = game.toggle_boat(selected).map(explain)
+  }
+
+  if ui.is_pressed(:enter, help: "go on") {
     game.move_on()
     selection = Selection.new()
   }
@@ -140,7 +143,7 @@ fn show_total(resort: Resort) {
 }
 
 // `resort` is the books before this afternoon's stories have passed.
-fn show_card(resort: Resort, id: GuestId, refusal: Refusal?) {
+fn show_card(resort: Resort, id: GuestId, refusal: Text?) {
   guest = resort.guest(id)
   ui.panel(guest.name, padding: (1, 0), () => {
     ui.row(() => {
@@ -153,9 +156,7 @@ fn show_card(resort: Resort, id: GuestId, refusal: Refusal?) {
       ui.column(width: :fill, () => {
         ui.label("Was given  {resort.received(id).title}")
         ui.label("Last day   {resort.last_day(id).title}")
-        if refusal is some(reason) {
-          ui.label(explain(reason), style: Style { ..bad, bold: true })
-        }
+        if refusal is some(words) { ui.label(words, style: Style { ..bad, bold: true }) }
       })
     })
 
@@ -167,7 +168,7 @@ fn show_card(resort: Resort, id: GuestId, refusal: Refusal?) {
   })
 }
 
-table explain(refusal: Refusal) -> Str {
+table explain(refusal: Refusal) -> Text {
   :boat_full  => "The boat is full."
   :no_tickets => "No tickets left."
 }

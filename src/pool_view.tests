@@ -206,7 +206,7 @@ test "the pool's frames are as wide as the desk's, and its key help fits" {
   (desk, lines) = (screen_after("").lines(), screen_after(monday).lines())
   expect lines[1..23].all(line => line.trim_end().char_count() == desk[1].trim_end().char_count())
   expect lines[23].trim_end()
-    == "← → select  b boat  enter back to the desk  p policy so far  ? rules  q resign"
+    == "← → select  b boat  enter go on  u undo  p policy so far  ? rules  q resign"
 }
 
 test "a guest who's alone on the boat tells nobody, and getting off undoes it all" {

@@ -16,6 +16,7 @@ pub type App {
   pub readonly game: Game,
   page: Page = :rules,
   selection: Selection = Selection.new(),
+  notice: Text? = none,  // what the desk says of the last u, until the next offer
   is_resigning: Bool = false,
 }
 
@@ -25,7 +26,7 @@ pub fn show(edit app: App) {
   status_bar(app.game.resort)
   match app.page {
     :rules => ui.scroll("rules", () => rules_view.show())
-    :scene => show_scene(edit app.game, edit app.selection)
+    :scene => show_scene(edit app.game, edit app.selection, edit app.notice)
     :draft_policy => memo_view.show(app.game)
   }
 
@@ -43,10 +44,11 @@ pub fn show(edit app: App) {
 
 // The desk's scenes scroll only on a terminal that's smaller than 80 by 24. A scroll position is
 // kept by name, so each scene has its own, and starts at the top.
-fn show_scene(edit game: Game, edit selection: Selection) {
+fn show_scene(edit game: Game, edit selection: Selection, edit notice: Text?) {
   (complaints, hearings) = (game.resort.stays.size, game.resort.hearings.size)
   match copy game.scene {
-    :complaint(guest) => ui.scroll("complaint {complaints}", () => desk_view.show(edit game, guest))
+    :complaint(guest) =>
+      ui.scroll("complaint {complaints}", () => desk_view.show(edit game, guest, edit notice))
     :pool(afternoon) => pool_view.show(edit game, afternoon, edit selection)
     :challenge(story) =>
       ui.scroll("challenge {hearings}", () => challenge_view.show_challenge(edit game, story))
@@ -63,6 +65,10 @@ fn page_keys(edit app: App) {
   }
 
   if app.page is :scene {
+    if app.game.scene is :complaint(_) | :pool(_) and ui.is_pressed(:char('u'), help: "undo") {
+      undo(edit app)
+    }
+
     if ui.is_pressed(:char('p'), help: "policy so far") { app.page = :draft_policy }
     if ui.is_pressed(:char('?'), help: "rules") { app.page = :rules }
   } else if ui.is_pressed(:enter, help: "get to work") or ui.is_pressed(:escape) {
@@ -70,6 +76,18 @@ fn page_keys(edit app: App) {
   }
 
   if ui.is_pressed(:char('q'), help: "resign") { app.is_resigning = true }
+}
+
+fn undo(edit app: App) {
+  refusal = "Nothing to take back."
+  if app.game.take_back() is some(offer) {
+    app.notice = "You snatch back {offer.remedy.phrase} from {offer.guest.name}."
+    app.selection = Selection.new()
+  } else if app.game.scene is :pool(_) {
+    app.selection.refusal = refusal
+  } else {
+    app.notice = refusal
+  }
 }
 
 // The q key is next to 1 and 2, and a slip shouldn't end the week.
