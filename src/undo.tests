@@ -1,7 +1,9 @@
 // Taking back an offer, by the keys.
+import random
 import extra/term_ui as ui
+import ./cases { Remedy }
 import ./memo
-import ./screens { between, left, press, right, words_of }
+import ./screens { between, boating_keys, left, listing, press, right, words_of }
 import ./view { App }
 
 // Returns the text on the screen after the rules are put away and these keys are typed.
@@ -117,4 +119,35 @@ test "a crowded pool opens again at its top, though it was scrolled to its end" 
   pool = press(edit session, edit app, "\r11111".repeat(7))
   expect press(edit session, edit app, "\x1b[F") != pool
   expect press(edit session, edit app, "u1") == pool
+}
+
+test "after any slip is taken back, the same keys give the same screens and the same policy" {
+  seed = u32(each(0..4))
+  var clumsy = App.new(seed), clumsy_session = ui.Session.new((80, 24))
+  var careful = App.new(seed), careful_session = ui.Session.new((80, 24))
+  var rng = random.new(seed), key = "\r", snatch = ""
+  while careful.game.scene is not :closed {
+    settled = careful.game.resort.stays.size
+    screen = press(edit clumsy_session, edit clumsy, key)
+    expected = press(edit careful_session, edit careful, key)
+    if careful.game.resort.stays.size > settled { snatch = "" }
+    if snatch.is_empty() {
+      expect screen == expected
+    } else {
+      expect screen.contains(snatch)
+      expect screen.lines().filter(line => not expected.lines().has(line)).size == 1
+    }
+
+    slip = Remedy.all[rng.below(5)]
+    if careful.game.scene is :complaint(guest) and careful.game.resort.ledger.can_afford(slip) {
+      _ = press(edit clumsy_session, edit clumsy, "{Int(slip) + 1}b{right}bu")
+      snatch = "You snatch back {listing(slip).phrase} from {guest.name}."
+    }
+
+    key = "{Char(boating_keys[rng.below(boating_keys.size)])}"
+      .replace("<", left)
+      .replace(">", right)
+  }
+
+  expect memo.printout(clumsy.game) == memo.printout(careful.game)
 }

@@ -30,6 +30,11 @@ fn main() {
   terminal.add("\r2".bytes)
   wait_for(terminal, edit screen, "$2,475 left")
 
+  // A slip of the finger is taken back.
+  terminal.add("5u".bytes)
+  wait_for(terminal, edit screen, "You snatch back a free night from ")
+  wait_for(terminal, edit screen, "$2,475 left")
+
   // Monday's last guest at the pool takes the boat.
   terminal.add("2222\x1b[Db".bytes)
   wait_for(terminal, edit screen, "] (boat)")
