@@ -6,7 +6,7 @@ import ./guests { Guest }
 import ./ledger { GuestId }
 import ./policy
 import ./pool { Afternoon, Outcome }
-import ./resort { Hearing, Reply, Resort, TellingId }
+import ./resort { Hearing, Reply, Resort, TellingId, extends }
 
 // With much less, dinner for everyone is as good as any plan. With much more, nobody need be
 // refused.
@@ -61,6 +61,28 @@ pub type Game {
   }
   // A challenger who's going to win cites the story that was forecast.
   claim if @scene is :challenge(story) { @resort.is_bluff_or_due(story) }
+  // All that has happened since the checkpoint is its offer.
+  claim if @checkpoint is some(saved) {
+    @scene is :complaint(_) | :pool(_)
+      and @resort.has_settled(saved.resort.value, saved.offer.guest, saved.offer.remedy)
+      and @resort.tellings == saved.resort.tellings
+      and saved.resort.ledger.budget == budget
+  }
+  // The offer that opened the pool can always be taken back there.
+  claim if @scene is :pool(_) { @checkpoint is not none }
+  // No story is untold, no verdict undone, no day lived twice and no spent ticket returned.
+  claim every method {
+    extends(@resort.tellings, old @resort.tellings)
+      and extends(@resort.hearings, old @resort.hearings)
+      and Int(@resort.today) >= Int(old @resort.today)
+      and @tickets_used >= old @tickets_used
+  }
+  // A ruling that anyone has been told of stays in the books, just as it was.
+  claim every method {
+    every told in old @resort.tellings {
+      @resort.ledger.rulings.get(told.ruling) == (old @resort).ledger.rulings[told.ruling]
+    }
+  }
   // Neither a day nor the week ends while a guest who's here knows that they were treated worse.
   claim every method {
     if @resort.today != old @resort.today or (@scene is :closed and old @scene is not :closed) {
@@ -71,6 +93,7 @@ pub type Game {
 pub fn Game.new(seed: u32) -> Game {
   claim result.scene is :complaint(_) and result.resort.ledger.rulings.is_empty()
   claim result.resort.today is :monday and result.tickets_used == 0
+  claim result.checkpoint is none
 
   resort = Resort.new(budget)
   var rng = random.new(seed)
@@ -122,9 +145,34 @@ pub fn Game.offer(edit self, remedy: Remedy) {
 // Puts the week back as it was before the last offer, and returns that offer, unless it's final or
 // has already been taken back.
 pub fn Game.take_back(edit self) -> Offer? {
+  // Just that offer is undone, and its guest is at the desk again. A refusal changes nothing.
+  claim if result is some(undone) {
+    (old @resort).has_settled(@resort, undone.guest, undone.remedy)
+      and @scene == :complaint(undone.guest)
+  } else {
+    identical(self, old self)
+  }
+
+  // It never works twice running.
+  claim (result is none) == (old @checkpoint is none) and @checkpoint is none
+
   Checkpoint { offer, resort, rng } = try @checkpoint.take()
   (@resort, @scene, @rng) = (resort.value, :complaint(offer.guest), rng)
   offer
+}
+
+// Any offer that's accepted can be taken back, whoever has boarded or got off since. The whole game
+// is then as it was, except that the offer before it can't be taken back too. Only the prover uses
+// this.
+pub fn leaves_no_trace(before: Game, remedy: Remedy, boarders: [GuestId]) -> ProofOnly<Bool> {
+  require before.scene is :complaint(_) and remedy.price <= before.resort.ledger.funds
+  claim result
+
+  var game = copy before
+  game.offer(remedy)
+  for id in boarders { _ = game.toggle_boat(id) }
+  undone = game.take_back()
+  proof_only(undone is not none and identical(game, Game { ..before, checkpoint: none }))
 }
 
 // Answers the challenge at the desk.
@@ -163,6 +211,7 @@ pub fn Game.toggle_boat(edit self, id: GuestId) -> Refusal? {
 
   // The books and the luck of the week are left alone, and a refusal changes nothing at all.
   claim @resort == old @resort and identical(@rng, old @rng) and @tickets_used == old @tickets_used
+  claim identical(@checkpoint, old @checkpoint)
   claim if old @scene is :pool(before) and result is none {
     @scene is :pool(now) and now.groups == before.groups and every other: GuestId {
       now.aboard.has(other) == (before.aboard.has(other) != (other == id))
@@ -215,6 +264,9 @@ pub fn Game.move_on(edit self) {
   claim @resort.ledger == old @resort.ledger and @resort.has_same_records((old self).evening())
   claim if old @scene is not :pool(_) | :verdict(_) { identical(self, old self) }
 
+  // The day's offers are final, since their stories may have got out.
+  claim if old @scene is :pool(_) | :verdict(_) { @checkpoint is none }
+
   // No story passes between boat and shore, and the passengers' tickets are spent.
   claim if old @scene is :pool(afternoon) {
     @tickets_used == old @tickets_used + afternoon.aboard.size
@@ -252,8 +304,8 @@ pub fn Game.move_on(edit self) {
   }
 
   if @scene is not :pool(_) | :verdict(_) { return }
-  @checkpoint = none  // An offer is final once its story may have got out.
   (@resort, @tickets_used) = (@evening(), @tickets_used + @seats_taken())
+  @checkpoint = none
   if @resort.next_challenge() is some(story) {
     @scene = :challenge(story)
   } else if @resort.start_next_day() {

@@ -1,5 +1,6 @@
 // All that has happened at the resort, and the rules for what may happen next. Nothing here is
-// random, and nothing is ever erased, so guests and rulings are known by their positions.
+// random, and nothing is ever erased, so guests and rulings are known by their positions. To take
+// back an offer, the game returns to an earlier copy, and its claims say what that can't undo.
 import ./cases { Case, Count, Remedy }
 import ./guests { Guest }
 import ./ledger { GuestId, Ledger, Ruling, RulingId }
@@ -80,7 +81,7 @@ pub type Resort {
       and 0 <= Int(@today) - Int(old @today) <= 1
   }
 
-spec fn extends<T: Exact>(now: [T], before: [T]) -> Bool {
+pub spec fn extends<T: Exact>(now: [T], before: [T]) -> Bool {
   before.size <= now.size and every at, item in before { identical(now[at], item) }
 }
 
