@@ -24,6 +24,7 @@ week. A ruling that nobody who's staying knows is forgotten, though it stays in 
 | Key | What it does |
 |-|-|
 | `1` to `5` | Offer an apology ($0), breakfast ($25), dinner ($60), an upgrade ($110) or a free night ($200) |
+| `u` | Take back your last offer, at a complaint or at the pool. It's free, but goes back one step only, and leaving the pool makes the offer final |
 | `g` | Give in to a challenge |
 | `i`, `s`, `l` | Tell a challenger that their case is weaker on inconvenience, stay or loyalty |
 | ←, → | Select a guest at the pool |
@@ -40,6 +41,12 @@ redirected. Nothing is saved.
 - Your funds are always the budget less the listed price of each remedy given, and never below zero.
 - An offer that you can afford is always accepted, and that very remedy is recorded for the guest at
   the desk. One that you can't afford changes nothing.
+- An offer that was accepted can be taken back at the next complaint that morning, or at the pool, whoever
+  has boarded. The game is then just as it was before the offer: the guest at the desk, the books, the boat
+  tickets and the luck of the draw. Only the chance to take back is gone, until your next offer.
+- Taking back is refused before the week's first offer, twice running, and from leaving the pool until
+  your next offer. A refusal changes nothing in the game.
+- Taking back never undoes a story, a verdict, a day or a boat that has sailed.
 - The week starts on Monday, skips no day, and doesn't close until you've left Sunday's pool and last
   verdict. Each morning gives way to the pool at its fifth complaint.
 - Head office chooses no ending, for the screen or for print, until the week has closed. Which ending
@@ -58,7 +65,8 @@ redirected. Nothing is saved.
   verdict changes the rest of the forecast, and the evening doesn't end until all of it has been heard.
   Putting it into words and adding it up are only tested.
 - A challenger is still staying, and cites a ruling that's already in the books, and that reached them
-  by an unbroken chain of guests from the one who got it. No ruling is ever changed or withdrawn.
+  by an unbroken chain of guests from the one who got it. No ruling is changed or withdrawn once anyone
+  has been told of it.
 - Your reply decides the challenge that's at the desk. It succeeds exactly when the guest's case is at
   least as strong on all three counts and everything that they've had is less. They get the remedy that
   they cited, if you can pay for it, and can't collect on that story again. Any other challenge costs
@@ -82,6 +90,9 @@ which offer or reply. Nor do they say that the game never crashes, or that a wee
   fit, and to cover each way that a challenge can end.
 - **The pool.** The forecast on the screen at Enter, and its total, are compared with that evening's
   verdicts, and each guest's card with the books. A pool of 30 is gone through at 80 by 24.
+- **The `u` key:** where it works, what the desk then says, and the selection when the pool reopens.
+  Weeks full of slips are compared with weeks without, screen by screen and in print. The card's "Nothing to
+  take back." isn't tested, since no keys lead to it.
 - **Forgotten rulings.** The desk's warnings and advice are compared with a plain account of who
   remembers what.
 - **Seeds replay as they did before the boat,** if none sails. Forty weeks' guests, groups and verdicts
