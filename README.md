@@ -38,50 +38,62 @@ It's laid out for a terminal of at least 80 by 24, and won't start if its input 
 redirected. Nothing is saved.
 
 ## What's proved
+**Money and offers**
 - Your funds are always the budget less the listed price of each remedy given, and never below zero.
 - An offer that you can afford is always accepted, and that very remedy is recorded for the guest at
   the desk. One that you can't afford changes nothing.
-- An offer that was accepted can be taken back at the next complaint that morning, or at the pool, whoever
-  has boarded. The game is then just as it was before the offer: the guest at the desk, the books, the boat
-  tickets and the luck of the draw. Only the chance to take back is gone, until your next offer.
-- Taking back is refused before the week's first offer, twice running, and from leaving the pool until
-  your next offer. A refusal changes nothing in the game.
+
+**Taking back**
+- You can take back an offer at the next complaint that morning, or at the pool, even with guests aboard
+  the boat. The game is then as it was before the offer, with the same guest at the desk, funds, rulings,
+  boat tickets and random draws to come.
+- You can't take back before the week's first offer, twice running, or between leaving the pool and your
+  next offer. Trying changes nothing in the game.
 - Taking back never undoes a story, a verdict, a day or a boat that has sailed.
+
+**The week**
 - The week starts on Monday, skips no day, and doesn't close until you've left Sunday's pool and last
-  verdict. Each morning gives way to the pool at its fifth complaint.
+  verdict. The pool opens when the day's last complaint is settled, and no sooner.
 - Head office chooses no ending, for the screen or for print, until the week has closed. Which ending
   you then get, and what you're told before that, are only tested.
-- A guest is staying on as many days as they have nights, counting from their complaint. They only
+- A guest stays for as many days as they have nights, starting on the day of their complaint. They only
   leave sooner if they win a challenge that you can't pay for.
-- Everyone who's staying is at the pool, and nobody else is. Stories pass only when you leave it. Each
-  guest then knows every ruling that anyone with them knew, ashore in their group or on the boat, and no
-  guest ever forgets one. A story only passes between two guests who are together. That the groups are
-  twos and threes, with nobody in two of them, is only tested.
-- No story passes between boat and shore that afternoon. No more than two guests sail in a day, or seven
-  in a week. Within those limits anyone may board, and anyone may get off.
-- Boarding and getting off change nothing but who's aboard, so not the books, the groups or the luck of
-  the draw. A refusal changes nothing in the game.
-- The forecast is exact. A challenge is won just if it was forecast, for that guest and that ruling. No
-  verdict changes the rest of the forecast, and the evening doesn't end until all of it has been heard.
-  Putting it into words and adding it up are only tested.
-- A challenger is still staying, and cites a ruling that's already in the books, and that reached them
-  by an unbroken chain of guests from the one who got it. No ruling is changed or withdrawn once anyone
-  has been told of it.
-- Your reply decides the challenge that's at the desk. It succeeds exactly when the guest's case is at
-  least as strong on all three counts and everything that they've had is less. They get the remedy that
-  they cited, if you can pay for it, and can't collect on that story again. Any other challenge costs
-  no money.
+
+**The pool and the boat**
+- Everyone who's staying is at the pool, and nobody else is. That the groups are twos and threes, with
+  nobody in two of them, is only tested.
+- Stories pass only when you leave the pool, and only between guests who are together, in a group ashore
+  or on the boat. None passes between boat and shore.
+- Each guest learns every ruling that anyone with them knew, and never forgets one. No ruling is changed
+  or withdrawn once anyone has been told of it.
+- No more than two guests sail in a day, or seven in a week. Within those limits anyone may board, and
+  anyone may get off.
+- Boarding and getting off change only who's aboard, and leave the rulings, the groups and the random
+  draws alone. If a guest is refused a seat, nothing in the game changes.
+- The forecast is exact. Everyone that it names wins that evening, citing the ruling that it gives, and
+  nobody else wins. Putting it into words and adding it up are only tested.
+
+**Challenges**
+- A challenger is still staying, and cites a ruling that you've already made. It reached them by an
+  unbroken chain of guests from the one who got it.
+- Whatever you reply, a guest wins if their case is at least as strong on all three counts, and each
+  remedy that they've had is less than the one that they cite. Otherwise they lose.
+- A winner gets the remedy that they cited, if you can pay for it, and can't collect on that story again.
+  No other challenge costs you money.
 - An evening doesn't end while a guest who's staying has heard of a ruling that they could win with.
-  Someone comes to the desk, and cites a remedy that's at least as dear.
+  Nobody who wants a cheaper remedy is heard before them.
 - Whoever comes back got less than they cite, and once they've lost they only come back to win. How
   close a case has to be for a bluff is only tested.
 - A guest never loses a challenge for a remedy that another ruling they've heard would have won them.
   That they may still bluff for a dearer one, and who goes first among equals, are only tested.
-- The policy's clauses are real rulings, and promise every possible case just what all your rulings
-  do. Putting them in order and into words, and drawing the chart, are only tested.
 
-The proofs stop short of the screen and the keyboard. They don't say what's drawn, or which key makes
-which offer or reply. Nor do they say that the game never crashes, or that a week comes to an end.
+**The policy**
+- Its clauses are real rulings. Together they promise every possible case the same as all your rulings
+  do, no more and no less. Putting them in order and into words, and drawing the chart, are only tested.
+
+**What the proofs leave out.** The $2,500 budget, the prices and the five complaints a day are only tested:
+the proofs use whatever numbers the game has. They don't say what's drawn, or what each key does. Nor do
+they say that the game never crashes, or that a week comes to an end.
 
 ## What's only tested
 - **The screens and keys.** Whole weeks are played by random keys. The desk, the pool, the challenges
