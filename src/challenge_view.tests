@@ -170,3 +170,51 @@ test "Mr. Underhill will remember a star that his one-star review can't show" {
   verdict = press(edit session, edit app, key)
   expect verdict.contains("DISMISSED.") and between(verdict, "Their review now: ", "│") == review
 }
+
+// The words on the screen after the rules are put away and these keys are typed.
+fn words_after(seed: u32, keys: Str) -> Text {
+  var app = App.new(seed), session = ui.Session.new((80, 24))
+  words_of(press(edit session, edit app, "\r{keys}"))
+}
+
+const wrong_ruling = "They're owed it, but cited the wrong ruling. No payout, and no star off."
+
+test "giving in to Mr. Underhill takes no star, since the policy owes him the free night" {
+  keys = "54435\r35154\rs\r"
+  expect words_after(1236, keys)
+    .contains("Mr. Underhill is back “But you gave Mrs. Zamora a free night")
+  expect between(words_after(1236, "{keys}p\x1b[F"), "Mr. Underhill got", ".")
+    .contains("is owed a free night")
+  verdict = words_after(1236, "{keys}g")
+  expect between(verdict, "The manager rules", "enter next")
+    == "DISMISSED. The case is weaker on loyalty. {wrong_ruling} Their review now: ★★★☆☆"
+  expect verdict.contains("$1,250 left 4.3 ★")
+}
+
+test "an untrue excuse to Mr. Underhill takes a star, whatever he's owed" {
+  verdict = words_after(1236, "54435\r35154\rs\rs")
+  expect verdict.contains("Their review now: ★★☆☆☆") and verdict.contains("$1,250 left 4.1 ★")
+}
+
+test "giving in to Mr. Kaplan takes no star, since he's owed more than he asks for" {
+  verdict = words_after(99, "44252\rg")
+  expect verdict.contains("Mr. Kaplan is back") and verdict.contains("an upgrade on Monday!")
+  expect verdict.contains("DISMISSED.") and verdict.contains("$2,030 left 4.0 ★")
+  expect verdict.contains("{wrong_ruling} Their review now: ★★☆☆☆")
+}
+
+test "Mrs. Zamora asks for more than she's owed, and a later ruling doesn't give her star back" {
+  keys = "54333\rg"
+  verdict = words_after(17, keys)
+  expect verdict.contains("3.9 ★ Mrs. Zamora is back")
+  expect verdict.contains("You have to take back your promise, and they take off a star.")
+  page = words_after(17, "{keys}\r5p\x1b[F")
+  expect between(page, "Mrs. Zamora got", ".").contains("is owed a free night")
+  expect page.contains("left 4.1 ★")
+}
+
+test "a one-star guest who's owed what they ask for has no lost star to remember" {
+  verdict = words_after(14, "15523\rg")
+  expect verdict.contains("Mrs. Zamora is back") and verdict.contains("DISMISSED.")
+  expect verdict.contains("{wrong_ruling} Their review now: ★☆☆☆☆ enter next")
+}
