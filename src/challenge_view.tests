@@ -88,13 +88,14 @@ fn true_excuses(own: Case, cited: Case) -> List<(Char, Text)> {
   excuses
 }
 
-table expected_aftermath(verdict: Verdict, key: Char, is_true_excuse: Bool) -> Str {
-  :upheld    | 'g' | _     => "They shouldn't have had to ask, and they take off a star."
-  :upheld    | _   | _     => "Your excuse wasn't true. That's a star off, and another for having to ask."
-  :unpaid    | _   | _     => "They check out at once, with the robe."
-  :dismissed | 'g' | _     => "You have to take back your promise, and they take off a star."
-  :dismissed | _   | true  => "They can't argue with that. It was worth a try."
-  :dismissed | _   | false => "That isn't the excuse you gave, and they take off a star."
+table expected_aftermath(verdict: Verdict, key: Char, is_true_excuse: Bool, is_owed: Bool) -> Str {
+  :upheld    | 'g' | _     | _     => "They shouldn't have had to ask, and they take off a star."
+  :upheld    | _   | _     | _     => "Your excuse wasn't true. That's a star off, and another for having to ask."
+  :unpaid    | _   | _     | _     => "They check out at once, with the robe."
+  :dismissed | 'g' | _     | true  => "They're owed it, but cited the wrong ruling. No payout, and no star off."
+  :dismissed | 'g' | _     | false => "You have to take back your promise, and they take off a star."
+  :dismissed | _   | true  | _     => "They can't argue with that. It was worth a try."
+  :dismissed | _   | false | _     => "That isn't the excuse you gave, and they take off a star."
 }
 
 // How many stars the manager's words say are taken.
@@ -126,7 +127,12 @@ test "a verdict follows from the cases that the player read, and charges the pri
       )
     }
 
-    ending = expected_aftermath(verdict, turn.key, excuses.any(each => each.0 == turn.key))
+    is_owed = resort.ledger.rulings.any(ruling => {
+      true_excuses(guest.case, ruling.case).is_empty()
+        and listing(ruling.remedy).price >= remedy.price
+    })
+
+    ending = expected_aftermath(verdict, turn.key, excuses.any(each => each.0 == turn.key), is_owed)
     aftermaths.add(ending)
     expect turn.after.resort.ledger.funds == resort.ledger.funds - charge
 
@@ -148,7 +154,7 @@ test "a verdict follows from the cases that the player read, and charges the pri
       """)
   }
 
-  expect aftermaths.size == 6
+  expect aftermaths.size == 7
   expect at_one_star.has_all(Set.of([(0, 0), (1, 0), (1, 1), (2, 0), (2, 1), (2, 2)]))
 }
 

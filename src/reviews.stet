@@ -1,7 +1,8 @@
 // The score: what each guest would write if they left now, and the resort's rating.
 import ./guests { Stars }
 import ./ledger { GuestId }
-import ./resort { Hearing, Resort }
+import ./policy
+import ./resort { Hearing, Resort, extends }
 
 // One star is the worst review, except from a guest who walked out.
 const min_stars = 1
@@ -20,9 +21,11 @@ pub fn hides_lost_star(resort: Resort, hearing: Hearing) -> Bool {
 
 // What the review would be if it had no minimum.
 fn stars_earned(resort: Resort, id: GuestId) -> Int {
-  hearings = resort.hearings.filter(hearing => hearing.guest == id)
-  lost = hearings.sum(hearing => stars_lost(resort, hearing))
-  resort.guest(id).stars_for(resort.received(id)) - lost
+  resort.guest(id).stars_for(resort.received(id)) - all_stars_lost(resort, id)
+}
+
+fn all_stars_lost(resort: Resort, id: GuestId) -> Int {
+  resort.hearings.filter(hearing => hearing.guest == id).sum(hearing => stars_lost(resort, hearing))
 }
 
 fn stars_lost(resort: Resort, hearing: Hearing) -> Size {
@@ -37,6 +40,39 @@ pub fn was_mishandled(resort: Resort, hearing: Hearing) -> Bool {
   match hearing.reply {
     :concede => hearing.verdict is :dismissed
     :distinguish(count) => not own.is_weaker_on(count, resort.cited(hearing.story).case)
+  }
+}
+
+// Giving in costs a star just if the policy didn't owe the guest that much, apart from the one that
+// a winner takes for having to ask. This counts the stars that the minimum hides too.
+pub proof fn giving_in_follows_the_policy(before: Resort, after: Resort, hearing: Hearing) {
+  require after.has_decided(before, hearing) and hearing.reply is :concede
+
+  spec id = hearing.guest
+  spec asked = before.cited(hearing.story).remedy
+  spec is_owed = policy.owed(before.ledger.rulings, before.guest(id).case).price >= asked.price
+  spec cost = if hearing.verdict is :upheld or not is_owed { 1 } else { 0 }
+  claim all_stars_lost(after, id) == all_stars_lost(before, id) + cost
+  claim if hearing.verdict is :dismissed and is_owed {
+    stars(after, id) == stars(before, id) and not hides_lost_star(after, hearing)
+  }
+
+  lost_stars_are_final(before, after)
+  spec earlier = before.hearings.filter(each => each.guest == id)
+  sum_same(earlier, each => stars_lost(before, each), each => stars_lost(after, each))
+  prove after.hearings.filter(each => each.guest == id) == earlier + [hearing]
+  sum_join(earlier, [hearing], each => stars_lost(after, each))
+  prove if hearing.verdict is :dismissed {
+    stars_lost(after, hearing) == if is_owed { 0 } else { 1 }
+  }
+}
+
+// Nothing that's added to the books changes what an earlier challenge cost.
+pub proof fn lost_stars_are_final(before: Resort, after: Resort) {
+  require extends(after.ledger.rulings, before.ledger.rulings)
+  require extends(after.stays, before.stays) and extends(after.tellings, before.tellings)
+  claim every hearing in before.hearings {
+    stars_lost(after, hearing) == stars_lost(before, hearing)
   }
 }
 
