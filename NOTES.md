@@ -25,6 +25,8 @@
 12. Once an offer is taken back, the week goes on exactly as if I'd never made it: the same later keys give the
     same guests, groups, verdicts and printed policy.
 13. A `u` that's refused changes nothing in the game.
+14. I never lose a star for giving in to a request that my policy, at that moment, says is owed. A winner still
+    takes off their star for having to ask.
 
 ## Other rules
 - A guest complains on the first day of their stay. They're at the pool, and can come back to the
@@ -56,6 +58,10 @@
 - A guest takes off a star for each challenge that they win, and one for each wrong reply, but never
   goes below 1 unless they walk out. A star that this minimum hides still counts if they later win
   something better, and the verdict that takes it says that they'll remember. A walkout doesn't say so.
+- A wrong reply is an untrue excuse, or giving in to more than the policy owes that guest at the moment of the
+  reply. Every ruling counts toward that, whoever has heard or forgotten it. Later rulings never give a star back.
+- A guest who's owed what they ask for, but cites the wrong ruling, is still dismissed and has lost once. If the
+  player gave in, the verdict says "They're owed it, but cited the wrong ruling. No payout, and no star off."
 - A case's gap is the number of steps from the least that it's owed to the most that it can get without
   doing better than a guest whose case was as strong. Once no case has a gap, all complaints are random.
 - Where rulings contradict each other, the policy follows the more generous, and lists who got less.

@@ -87,6 +87,13 @@ redirected. Nothing is saved.
 - A guest never loses a challenge for a remedy that another ruling they've heard would have won them.
   That they may still bluff for a dearer one, and who goes first among equals, are only tested.
 
+**Giving in**
+- Giving in to a bluff leaves the guest's review as it was if your policy, at that moment, owes them the remedy
+  that they ask for or a dearer one. Giving in to any other bluff counts one star against you, and a winner
+  who's paid counts just the one for having to ask.
+- No later ruling changes how many stars a challenge counted. Turning that count into a review and a rating is
+  only tested, and so is the star for an untrue excuse.
+
 **The policy**
 - Its clauses are real rulings. Together they promise every possible case the same as all your rulings
   do, no more and no less. Putting them in order and into words, and drawing the chart, are only tested.

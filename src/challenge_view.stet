@@ -115,6 +115,8 @@ fn aftermath(resort: Resort, hearing: Hearing) -> Text {
     (:upheld, false) => "They shouldn't have had to ask, and they take off a star."
     (:upheld, true) => "Your excuse wasn't true. That's a star off, and another for having to ask."
     (:unpaid, _) => "They check out at once, with the robe."
+    (:dismissed, false) if hearing.reply is :concede =>
+      "They're owed it, but cited the wrong ruling. No payout, and no star off."
     (:dismissed, false) => "They can't argue with that. It was worth a try."
     (:dismissed, true) if hearing.reply is :concede =>
       "You have to take back your promise, and they take off a star."

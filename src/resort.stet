@@ -4,6 +4,7 @@
 import ./cases { Case, Count, Remedy }
 import ./guests { Guest }
 import ./ledger { GuestId, Ledger, Ruling, RulingId }
+import ./policy
 import ./week { Day }
 
 pub data Stay { guest: Guest, arrived: Day }
@@ -22,8 +23,16 @@ pub type Verdict =
   | unpaid  // It succeeded, but the funds fell short and the guest walked out.
   | dismissed
 
-// `had` is the best remedy that the guest had been given before.
-pub data Hearing { guest: GuestId, story: TellingId, had: Remedy, reply: Reply, verdict: Verdict }
+// `had` is the best remedy that the guest had been given before, and `owed` is what the policy owed
+// their case when the player replied.
+pub data Hearing {
+  guest: GuestId,
+  story: TellingId,
+  had: Remedy,
+  owed: Remedy,
+  reply: Reply,
+  verdict: Verdict,
+}
 
 pub type Resort {
   pub readonly today: Day = :monday,
@@ -426,6 +435,7 @@ pub spec fn Resort.has_decided(self, before: Resort, hearing: Hearing) -> Bool {
 
   is_fair
     and hearing.guest == told.listener
+    and hearing.owed == policy.owed(before.ledger.rulings, case)
     and @hearings == before.hearings + [hearing]
     and @today == before.today
     and @stays == before.stays
@@ -446,6 +456,7 @@ pub fn Resort.hear(edit self, story: TellingId, reply: Reply) -> Hearing {
   told = @tellings[story]
   guest = told.listener
   had = @received(guest)
+  owed = policy.owed(@ledger.rulings, @guest(guest).case)
   award = Ruling { guest, case: @guest(guest).case, remedy: @cited(story).remedy, day: @today }
   verdict: Verdict = if not @would_win(told) {
     :dismissed
@@ -455,7 +466,7 @@ pub fn Resort.hear(edit self, story: TellingId, reply: Reply) -> Hearing {
     :unpaid
   }
 
-  hearing = Hearing { guest, story, had, reply, verdict }
+  hearing = Hearing { guest, story, had, owed, reply, verdict }
   @hearings.push(hearing)
   hearing
 }

@@ -34,11 +34,11 @@ fn stars_lost(resort: Resort, hearing: Hearing) -> Size {
   for_having_to_ask + for_the_reply
 }
 
-// Whether the player promised what wasn't owed, or gave an excuse that wasn't true.
+// Whether the player promised more than the policy owed, or gave an excuse that wasn't true.
 pub fn was_mishandled(resort: Resort, hearing: Hearing) -> Bool {
   own = resort.guest(hearing.guest).case
   match hearing.reply {
-    :concede => hearing.verdict is :dismissed
+    :concede => resort.cited(hearing.story).remedy.is_more_than(hearing.owed)
     :distinguish(count) => not own.is_weaker_on(count, resort.cited(hearing.story).case)
   }
 }

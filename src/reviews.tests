@@ -57,9 +57,10 @@ test "a star that the minimum hid still counts when the guest wins something bet
   var resort = Resort.new(budget)
   expect resort.settle(visitor("Bob", temper: :pushy), :apology) and stars(resort, 0) == 1
   expect resort.settle(visitor("Cat", Case { ..middling, nights: 4 }), :dinner)
-  expect resort.settle(visitor("Ann"), :upgrade) and resort.tell(1, 0, 1) and resort.tell(2, 0, 2)
+  expect resort.tell(1, 0, 1)
   bluff = resort.hear(0, :concede)
   expect stars(resort, 0) == 1 and hides_lost_star(resort, bluff)
+  expect resort.settle(visitor("Ann"), :upgrade) and resort.tell(2, 0, 2)
   win = resort.hear(1, reply)
   expect stars(resort, 0) == expected and not hides_lost_star(resort, win)
 }
