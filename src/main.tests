@@ -21,11 +21,16 @@ test "resigning puts the terminal back and prints the policy" {
 }
 
 // What's printed once these keys have ended the game and the screen has been put away.
-fn printed_after(keys: Str) -> Text {
+fn printed_after(keys: Str, seed: u32 = 1, exit_code: u8 = 0) -> Text {
   run_as_written()
-  Env.arguments = ["--seed", "1"]
+  Env.arguments = ["--seed", "{seed}"]
+  Stdout.out = []
   Stdin.after(1s, keys)
-  expect main() == 0
+  expect main() == exit_code
+  text_after_screen()
+}
+
+fn text_after_screen() -> Text {
   Stdout.out.utf8_lossy().cut_text("\x1b[?1049l").1 else panic("the screen wasn't put away")
 }
 
@@ -46,6 +51,26 @@ test "Ctrl-C isn't a success" {
   run_as_written()
   Stdin.after(1s, "\x03")
   expect main() == 130
+}
+
+test "Ctrl-C on the final policy prints it, with head office's verdict and the seed" {
+  week = "\r" + "33333\r".repeat(7)
+  printed = printed_after("{week}\x03", exit_code: 130)
+  expect printed.contains("Rating: 3.8 stars. You may keep your job, and your name tag.")
+  expect printed.ends_with("To try this week again, pass --seed 1.\n")
+  expect printed == printed_after("{week}q")
+}
+
+test "Ctrl-C before the week has closed resigns without asking" {
+  printed = printed_after(each("\r333\x03", "\r333q\x03"), seed: 9, exit_code: 130)
+  expect printed.contains("Rating: 4.6 stars. You resigned on Monday.")
+  expect printed == printed_after("\r333qy", seed: 9)
+}
+
+test "Ctrl-C on the opening page prints the empty policy and the seed" {
+  expect printed_after("\x03", seed: 9, exit_code: 130).ends_with(
+    "You made no rulings. It's the only safe policy.\n\nTo try this week again, pass --seed 9.\n"
+  )
 }
 
 test "the terminal is put back after SIGTERM" {
