@@ -1,7 +1,8 @@
 // These tests run the real main on a fake terminal. Time is simulated, so waiting takes no time.
 import sockets { FakeSignals }
 import system { FakeEnv, FakeLog, FakeStdin, FakeStdout }
-import unix { FakeTerminal }
+import unix { FakeTerminal, SignalKind }
+import ./screens { between }
 
 with Env = FakeEnv.new(),
   Log = FakeLog.new(),
@@ -71,6 +72,50 @@ test "Ctrl-C on the opening page prints the empty policy and the seed" {
   expect printed_after("\x03", seed: 9, exit_code: 130).ends_with(
     "You made no rulings. It's the only safe policy.\n\nTo try this week again, pass --seed 9.\n"
   )
+}
+
+// q and then y quit from any screen. The keys that follow Ctrl-C would carry on from any scene.
+fn expect_ctrl_c_to_quit(keys: Str, seed: u32) {
+  expect printed_after("{keys}\x03n\rg\r1", seed, exit_code: 130) == printed_after("{keys}qy", seed)
+}
+
+test "Ctrl-C stops at once and prints what quitting does, at every scene and on every page" {
+  (pool, sunday) = ("\r51111", "\r33333".repeat(7))
+  scene: Text = each("", "\r5", "\r5u", "{pool}b", "{pool}\r", "{pool}\rg", sunday, "{sunday}\r")
+  expect_ctrl_c_to_quit(scene + each("", "p", "?", "q", "pq"), 9)
+}
+
+test "Ctrl-C prints what quitting does, after any keys" (seed: u32, choices: [u8; 40]) {
+  keys = "12345gislbup?qn\r\r\r"
+  expect_ctrl_c_to_quit(choices.map(choice => "{Char(keys[choice % keys.size])}").join(""), seed)
+}
+
+test "Ctrl-C at the pool sails no boat" {
+  printed = printed_after("\r51111b\x03", exit_code: 130)
+  expect printed.contains("You resigned on Monday.") and not printed.contains("boat tickets")
+}
+
+test "the seed that Ctrl-C prints replays a week that was given none" {
+  run_as_written()
+  Stdin.after(1s, "\r135\x03")
+  expect main() == 130
+  printed = text_after_screen()
+  seed = between(printed, "pass --seed ", ".").to_int() else panic("the seed isn't a number")
+  expect printed_after("\r135qy", u32(seed)) == printed
+}
+
+test "a signal from outside prints nothing" {
+  run_as_written()
+  signal: SignalKind = each(:int, :term, :hup, :quit)
+  Stdin.after(1s, "\r333")
+  Signals.after(2s, signal)
+  _ = main()
+  expect Signals.exit_signal == signal and text_after_screen() == ""
+}
+
+test "the end of the input prints nothing" {
+  Stdin.stays_open = false
+  expect printed_after("\r333", exit_code: 130) == ""
 }
 
 test "the terminal is put back after SIGTERM" {
