@@ -27,6 +27,7 @@
 13. A `u` that's refused changes nothing in the game.
 14. I never lose a star for giving in to a request that my policy, at that moment, says is owed. A winner still
     takes off their star for having to ask.
+15. Whether I quit or press Ctrl-C, I get the same policy and seed in print.
 
 ## Other rules
 - A guest complains on the first day of their stay. They're at the pool, and can come back to the
@@ -67,4 +68,6 @@
 - Where rulings contradict each other, the policy follows the more generous, and lists who got less.
 - The week ends when Sunday's pool and last verdict have been left. Until then the policy page gives the
   rating so far, and a player who resigns is told their rating and the day that they resigned.
-- Running out of money doesn't end the week. Ctrl-C ends it at once, and prints no policy.
+- Running out of money doesn't end the week.
+- Ctrl-C exits with 130. Before the week has closed it's a resignation, so no boat sails. A signal from outside,
+  or the end of the input, prints no policy.

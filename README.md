@@ -33,6 +33,7 @@ week. A ruling that nobody who's staying knows is forgotten, though it stays in 
 | `p`, `?` | See the policy so far, or the rules |
 | ↑, ↓ | Scroll |
 | `q` | Quit and print the policy. Before the week is over, that's resigning: `y` confirms, and head office gives no verdict |
+| Ctrl-C | Stop at once, on any screen, without asking. It prints the same policy and seed as quitting would |
 
 It's laid out for a terminal of at least 80 by 24, and won't start if its input or output is
 redirected. Nothing is saved.
@@ -123,6 +124,8 @@ they say that the game never crashes, or that a week comes to an end.
 - **The amounts on the price list, the reviews and the rating** are checked on examples. Over whole
   weeks, a verdict is checked to say that they'll remember just when it takes more stars than the review
   can lose.
+- **Ctrl-C.** What it prints is compared with what quitting prints, at every scene, on every page and after
+  random keys. Signals from outside are checked to print nothing.
 - **Starting without a terminal** is tried for input, output and both, and piped input in the built
   program too.
 - **Whole weeks** are checked against a separate account of the rules, and one is played in the built

@@ -25,6 +25,9 @@ const fresh_seeds = 1_000_000
 // How long the program has to finish after a signal such as SIGTERM.
 const time_to_stop = 5s
 
+// The exit code that a shell reports for Ctrl-C.
+const interrupted_code: u8 = 130
+
 // Takes over the terminal, runs the view until it ends, and then puts the terminal back.
 fn run_on_screen(edit app: App) -> ui.Ending {
   // For redirected input, `full_screen` would only say that something is invalid.
@@ -52,8 +55,8 @@ fn main() -> u8 {
   match ending {
     :quit => {
       Console.print("{memo.printout(app.game)}\n\nTo try this week again, pass --seed {seed}.")
-      0
+      if app.has_quit_by_ctrl_c { interrupted_code } else { 0 }
     }
-    :interrupted => 130  // as a shell reports Ctrl-C
+    :interrupted => interrupted_code  // by a signal, or the end of the input
   }
 }

@@ -81,10 +81,15 @@ fn expect_ctrl_c_to_quit(keys: Str, seed: u32) {
 
 test "Ctrl-C stops at once and prints what quitting does, at every scene and on every page" {
   (pool, sunday) = ("\r51111", "\r33333".repeat(7))
-  scene: Text = each("", "\r5", "\r5u", "{pool}b", "{pool}\r", "{pool}\rg", sunday, "{sunday}\r")
+  scene: Text = each("", "\r5", "\r5u", "{pool}b", "{pool}\r", "{pool}\rg", sunday)
   expect_ctrl_c_to_quit(scene + each("", "p", "?", "q", "pq"), 9)
 }
 
+test "Ctrl-C stops at once on the final policy too" {
+  expect_ctrl_c_to_quit("\r33333".repeat(7) + each("\r", "\rp", "\r?"), 9)
+}
+
+// Forty keys are too few to close the week, after which a q would quit before Ctrl-C was pressed.
 test "Ctrl-C prints what quitting does, after any keys" (seed: u32, choices: [u8; 40]) {
   keys = "12345gislbup?qn\r\r\r"
   expect_ctrl_c_to_quit(choices.map(choice => "{Char(keys[choice % keys.size])}").join(""), seed)

@@ -18,11 +18,13 @@ pub type App {
   selection: Selection = Selection.new(),
   notice: Text? = none,  // what the desk says of the last u, until the next offer
   is_resigning: Bool = false,
+  pub readonly has_quit_by_ctrl_c: Bool = false,
 }
 
 pub fn App.new(seed: u32) -> App { App { game: Game.new(seed) } }
 
 pub fn show(edit app: App) {
+  quit_on_ctrl_c(edit app)
   status_bar(app.game.resort)
   match app.page {
     :rules => ui.scroll("rules", () => rules_view.show())
@@ -56,6 +58,16 @@ fn show_scene(edit game: Game, edit selection: Selection, edit notice: Text?) {
       ui.scroll("verdict {hearings}", () => challenge_view.show_verdict(edit game, hearing))
     :closed => memo_view.show(game)
   }
+}
+
+// Left to `ui.run`, Ctrl-C would look like a signal or the end of the input, which print nothing.
+fn quit_on_ctrl_c(edit app: App) {
+  ui.intercept_keys(event => {
+    if event is not :key(:char('c'), :ctrl) { return false }
+    app.has_quit_by_ctrl_c = true
+    ui.quit()
+    true
+  })
 }
 
 fn page_keys(edit app: App) {
