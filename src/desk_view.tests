@@ -168,6 +168,15 @@ test "the desk names the best ruling that this guest could cite, and a better on
   }
 }
 
+test "the desk speaks of no rulings until there's one, or once it's been taken back" {
+  var app = App.new(9), session = ui.Session.new((80, 24))
+  no_rulings =
+    "Precedent You've made no rulings yet. This guest has nothing to cite, yet. Your offer"
+  expect words_of(press(edit session, edit app, "\r")).contains(no_rulings)
+  expect press(edit session, edit app, "3").contains("Your rulings leave a gap here.")
+  expect words_of(press(edit session, edit app, "u")).contains(no_rulings)
+}
+
 test "a free night that left by boat is forgotten at the desk, but not in the policy" {
   var app = App.new(9), session = ui.Session.new((80, 24))
   desk = words_of(press(edit session, edit app, "\r51111{right}b\r"))
