@@ -117,10 +117,11 @@ test "each key grants the remedy that's beside it, and other keys grant none" {
   }
 }
 
-table expected_outlook(sign_of_gap: Int) -> Str {
-  1    => "Your rulings leave a gap here."
-  0    => "Your rulings leave just one consistent answer."
-  else => "Your rulings contradict each other here."
+table expected_outlook(guests_settled: Int, sign_of_gap: Int) -> Str {
+  0 | _ => "You've made no rulings yet."
+  _ | 1 => "Your rulings leave a gap here."
+  _ | 0 => "Your rulings leave just one consistent answer."
+  _ | _ => "Your rulings contradict each other here."
 }
 
 // The price of the dearest favor that this case could cite, and who got it first.
@@ -156,13 +157,14 @@ test "the desk names the best ruling that this guest could cite, and a better on
   for turn in turns {
     :complaint(guest) = turn.game.scene else continue
     resort = turn.game.resort
-    outlook = expected_outlook(policy.gap(resort.ledger.rulings, guest.case).sign())
+    outlook =
+      expected_outlook(resort.stays.size, policy.gap(resort.ledger.rulings, guest.case).sign())
     outlooks.add(outlook)
     advice = between(turn.body, "Precedent {outlook}", "Your offer")
     expect advice == expected_advice(resort, guest.case)
   }
 
-  expect outlooks.size == 3
+  expect outlooks.size == 4
   for rare in ["yet. Nobody here remembers", "a case. Nobody here remembers"] {
     expect turns.any(turn => turn.body.contains(rare))
   }

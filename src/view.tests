@@ -71,7 +71,7 @@ test "the manager explains each verdict" {
 }
 
 test "the desk warns of gaps, and of offers that could be challenged" {
-  expect screen_after("").contains("Your rulings leave a gap here.")
+  expect screen_after("3").contains("Your rulings leave a gap here.")
   expect screen_after(keys_until("below precedent")).contains("with no better a case")
   expect screen_after(keys_until("could cite this")).contains("Front desk")
 }
