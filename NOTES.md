@@ -42,6 +42,7 @@
 - An offer that's over budget leaves "You snatch back …" or "Nothing to take back." under the offers.
 - A guest knows their own rulings, including those that they won, and the ones that they've been told. Someone
   who has walked out isn't staying, so they keep no ruling from being forgotten.
+- While there are no rulings, the desk's advice begins "You've made no rulings yet."
 - "Nobody here remembers" appears when a forgotten ruling is dearer than any remembered one that the guest
   could cite, even if the desk can't afford it.
 - An "earlier" ruling is one that's earlier than the challenge, so Monday's guest may cite Tuesday's.

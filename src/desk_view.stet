@@ -77,6 +77,7 @@ fn risk(resort: Resort, case: Case, remedy: Remedy) -> Run {
 fn show_advice(resort: Resort, case: Case) {
   rulings = resort.ledger.rulings
   ui.text(match policy.gap(rulings, case) {
+    _ if rulings.is_empty() => "You've made no rulings yet."
     ..=-1 => "Your rulings contradict each other here."
     0 => "Your rulings leave just one consistent answer."
     else => "Your rulings leave a gap here."
