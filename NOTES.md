@@ -65,7 +65,7 @@
 - A guest who's owed what they ask for, but cites the wrong ruling, is still dismissed and has lost once. If the
   player gave in, the verdict says "They're owed it, but cited the wrong ruling. No payout, and no star off."
 - A case's gap is the number of steps from the least that it's owed to the most that it can get without
-  doing better than a guest whose case was as strong. Once no case has a gap, all complaints are random.
+  doing better than a guest whose case was as strong.
 - Where rulings contradict each other, the policy follows the more generous, and lists who got less.
 - The week ends when Sunday's pool and last verdict have been left. Until then the policy page gives the
   rating so far, and a player who resigns is told their rating and the day that they resigned.

@@ -5,8 +5,9 @@ A guest services game for the terminal, in which every favor you grant becomes a
 You have a resort's front desk for a week, $2,500, and orders to get four stars. Each complaint has an
 inconvenience, a length of stay and a loyalty level. Guests compare stories at the pool, and anyone
 who got less with at least as strong a case comes back to quote you. So do some whose case is only
-nearly as strong. Two of each day's five complaints are aimed at the widest gap in your precedents,
-and at the end the game prints the policy that you accidentally created:
+nearly as strong. While your precedents leave a gap, two of each day's five complaints are aimed at the
+widest. While no case has a gap, complaints are all random. At the end, the game prints the policy that
+you accidentally created:
 
     §1  Upgrade for anyone, over anything serious or worse.
           See Mrs. Finch, Monday: “The air conditioner is making snow.”

@@ -128,6 +128,16 @@ test "complaints go on finding the widest gap all week" {
   expect aimed_after_monday > 0
 }
 
+test "one ruling can leave no gap, and any case may then come up all week" {
+  var game = Game.new(9)
+  game.offer(:free_night)
+  while game.scene is not :closed {
+    expect policy.widest_gaps(game.resort.ledger.rulings).is_empty()
+    expect possible_cases(game.resort) == all_cases
+    game.play_to_next_complaint(:apology)
+  }
+}
+
 // This keeps its own account of a whole week, from what the scenes show and the words of SPEC.md.
 test "any week follows the spec" (
   seed: u32,
