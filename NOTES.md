@@ -1,11 +1,7 @@
 # Notes
 
 ## Open questions
-- Should `u` at a morning's first complaint take back yesterday's last offer? For now it says "Nothing to take
-  back." It's meant to go back one step only, and reaching that offer would also recall a boat that has sailed,
-  untell the pool's stories and undo the evening's replies and verdicts.
-- When should `u` be refused at the pool? The card can say "Nothing to take back.", but the pool always opens
-  on an offer that can be taken back, so no player sees it there.
+None.
 
 ## Rules that must always hold
 1. Each remedy costs me exactly its listed price, and nothing else costs me anything.
@@ -28,6 +24,7 @@
 14. I never lose a star for giving in to a request that my policy, at that moment, says is owed. A winner still
     takes off their star for having to ask.
 15. Whether I quit or press Ctrl-C, I get the same policy and seed in print.
+16. A seed and keys give the same guests, groups, winners, losers and spending as they did in earlier versions.
 
 ## Other rules
 - A guest complains on the first day of their stay. They're at the pool, and can come back to the
@@ -38,7 +35,8 @@
   in the list, and not under Boat. The heads in the water are those of the guests ashore.
 - A refusal to board stays on the card until the selection moves or the pool is left.
 - Reading the policy or the rules keeps the selection and the passengers. Resigning at the pool sails no boat.
-- Leaving the pool makes the day's last offer final, even if nobody comes back that evening.
+- Enter closes the policy and the rules, and also leaves the pool. Leaving the pool makes the day's last offer
+  final, even if nobody comes back that evening, so `u` on a new morning is refused. It's never refused at the pool.
 - An offer that's over budget leaves "You snatch back …" or "Nothing to take back." under the offers.
 - A guest knows their own rulings, including those that they won, and the ones that they've been told. Someone
   who has walked out isn't staying, so they keep no ruling from being forgotten.
@@ -48,6 +46,7 @@
 - An "earlier" ruling is one that's earlier than the challenge, so Monday's guest may cite Tuesday's.
 - A guest cites the dearest remedy that they can, and among equals the one that they heard of first.
 - A winner costs the whole listed price, with no refund of what they had.
+- The dearest winner goes first, even when money is short and that means more walkouts.
 - A winner who can't be paid walks out with no stars, and takes no cheaper remedy.
 - A challenge that's paid is a new ruling, and can be cited too. But the ruling behind it is always heard
   first, so that's the one that guests quote.

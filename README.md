@@ -112,8 +112,7 @@ they say that the game never crashes, or that a week comes to an end.
 - **The pool.** The forecast on the screen at Enter, and its total, are compared with that evening's
   verdicts, and each guest's card with the books. A pool of 30 is gone through at 80 by 24.
 - **The `u` key:** where it works, what the desk then says, and the selection when the pool reopens.
-  Weeks full of slips are compared with weeks without, screen by screen and in print. The card's "Nothing to
-  take back." isn't tested, since no keys lead to it.
+  Weeks full of slips are compared with weeks without, screen by screen and in print.
 - **Forgotten rulings.** The desk's warnings and advice are compared with a plain account of who
   remembers what.
 - **Seeds replay as they did before the boat,** if none sails. Forty weeks' guests, groups and verdicts

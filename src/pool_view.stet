@@ -16,9 +16,8 @@ const spots: List<Text> = [
 // What a terminal of 24 rows leaves for the scene. With less, the list needs the water's room.
 const full_rows = 22
 
-// `place` is the selected guest's position in the list, and `refusal` is what their card says
-// about a key that was refused.
-pub type Selection { place: Size = 0, pub refusal: Text? = none }
+// `place` is the selected guest's position in the list, and `refusal` is why they couldn't board.
+pub type Selection { place: Size = 0, refusal: Refusal? = none }
 
 pub fn Selection.new() -> Selection { Selection {} }
 
@@ -53,9 +52,7 @@ pub fn show(edit game: Game, afternoon: Afternoon, edit selection: Selection) {
   }
 
   // allow(slow-guard): it only runs when the key is pressed.
-  if ui.is_pressed(:char('b'), help: "boat") {
-    selection.refusal = game.toggle_boat(selected).map(explain)
-  }
+  if ui.is_pressed(:char('b'), help: "boat") { selection.refusal = game.toggle_boat(selected) }
 
   if ui.is_pressed(:enter, help: "go on") {
     game.move_on()
@@ -143,7 +140,7 @@ fn show_total(resort: Resort) {
 }
 
 // `resort` is the books before this afternoon's stories have passed.
-fn show_card(resort: Resort, id: GuestId, refusal: Text?) {
+fn show_card(resort: Resort, id: GuestId, refusal: Refusal?) {
   guest = resort.guest(id)
   ui.panel(guest.name, padding: (1, 0), () => {
     ui.row(() => {
@@ -156,7 +153,7 @@ fn show_card(resort: Resort, id: GuestId, refusal: Text?) {
       ui.column(width: :fill, () => {
         ui.label("Was given  {resort.received(id).title}")
         ui.label("Last day   {resort.last_day(id).title}")
-        if refusal is some(words) { ui.label(words, style: Style { ..bad, bold: true }) }
+        if refusal is some(why) { ui.label(explain(why), style: Style { ..bad, bold: true }) }
       })
     })
 

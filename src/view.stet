@@ -91,14 +91,11 @@ fn page_keys(edit app: App) {
 }
 
 fn undo(edit app: App) {
-  refusal = "Nothing to take back."
   if app.game.take_back() is some(offer) {
     app.notice = "You snatch back {offer.remedy.phrase} from {offer.guest.name}."
     app.selection = Selection.new()
-  } else if app.game.scene is :pool(_) {
-    app.selection.refusal = refusal
   } else {
-    app.notice = refusal
+    app.notice = "Nothing to take back."
   }
 }
 
