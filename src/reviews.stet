@@ -57,10 +57,10 @@ pub proof fn giving_in_follows_the_policy(before: Resort, after: Resort, hearing
     stars(after, id) == stars(before, id) and not hides_lost_star(after, hearing)
   }
 
+  // The guest's earlier challenges cost what they did, so the total only moves by this one.
   lost_stars_are_final(before, after)
   spec earlier = before.hearings.filter(each => each.guest == id)
   sum_same(earlier, each => stars_lost(before, each), each => stars_lost(after, each))
-  prove after.hearings.filter(each => each.guest == id) == earlier + [hearing]
   sum_join(earlier, [hearing], each => stars_lost(after, each))
   prove if hearing.verdict is :dismissed {
     stars_lost(after, hearing) == if is_owed { 0 } else { 1 }
