@@ -62,12 +62,10 @@ fn show_scene(edit game: Game, edit selection: Selection, edit notice: Text?) {
 
 // Left to `ui.run`, Ctrl-C would look like a signal or the end of the input, which print nothing.
 fn quit_on_ctrl_c(edit app: App) {
-  ui.intercept_keys(event => {
-    if event is not :key(:char('c'), :ctrl) { return false }
+  if ui.is_pressed(:char('c'), mods: :ctrl) {
     app.has_quit_by_ctrl_c = true
     ui.quit()
-    true
-  })
+  }
 }
 
 fn page_keys(edit app: App) {
@@ -102,6 +100,7 @@ fn undo(edit app: App) {
 // The q key is next to 1 and 2, and a slip shouldn't end the week.
 fn confirm_resignation(edit app: App) {
   ui.dialog("resign", "Hand in your name tag?", () => {
+    quit_on_ctrl_c(edit app)  // A dialog shuts out the shortcuts behind it.
     if ui.is_pressed(:char('y'), help: "resign and print the policy") { ui.quit() }
     if ui.is_pressed(:char('n'), help: "stay") or ui.is_pressed(:escape) {
       app.is_resigning = false

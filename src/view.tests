@@ -134,10 +134,15 @@ test "any keys work on a screen of any size" (columns: u8, rows: u8, seed: u32, 
   var app = App.new(seed), session = ui.Session.new((Int(columns), Int(rows)))
   _ = press(edit session, edit app, "\r")
   for choice in choices {
-    events = session.active_events()
+    // Ctrl-C would end most runs after a few keys.
+    events = session.active_events().filter(event => event is not :key(:char('c'), :ctrl))
     session.send_event(events[choice % events.size])
     _ = press(edit session, edit app, "")
   }
+
+  had_quit = session.has_quit()
+  _ = press(edit session, edit app, "\x03")
+  expect session.has_quit() and (had_quit or app.has_quit_by_ctrl_c)
 }
 
 test "the week ends on the policy, which scrolls" {
