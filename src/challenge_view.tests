@@ -1,6 +1,6 @@
+import ./driver { Driver, end, play_weeks, screen_after }
 import ./resort { Reply, Verdict }
-import ./screens { between, listing, meters, play_weeks, press, star_row, words_of }
-import ./view { App }
+import ./screens { between, listing, meters, star_row, words_of }
 
 // What a challenger should say and show, going by the books as they were before the verdict.
 fn expected_challenge(resort: Resort, story: TellingId) -> Text {
@@ -54,16 +54,16 @@ test "a challenge shows the ruling that was made, each guest's own case, and the
   expect cites_earlier_day and is_secondhand
 }
 
-table reply_for(key: Char) -> Reply? {
-  'g'  => :concede
-  'i'  => :distinguish(:inconvenience)
-  's'  => :distinguish(:stay)
-  'l'  => :distinguish(:loyalty)
+table reply_for(key: Str) -> Reply? {
+  "g"  => :concede
+  "i"  => :distinguish(:inconvenience)
+  "s"  => :distinguish(:stay)
+  "l"  => :distinguish(:loyalty)
   else => none
 }
 
 test "each key gives the reply that's beside it, and other keys give none" {
-  var pressed = Set<Char>()
+  var pressed = Set<Text>()
   for turn in play_weeks(3) {
     :challenge(story) = turn.game.scene else continue
     pressed.add(turn.key)
@@ -76,24 +76,24 @@ test "each key gives the reply that's beside it, and other keys give none" {
     }
   }
 
-  expect "gisl12345\r".chars.all(key => pressed.has(key))
+  expect "gisl12345\r".chars.all(key => pressed.has("{key}"))
 }
 
 // The keys of the excuses that are true, each with the manager's word for it.
-fn true_excuses(own: Case, cited: Case) -> List<(Char, Text)> {
-  var excuses = List<(Char, Text)>()
-  if Int(own.inconvenience) < Int(cited.inconvenience) { excuses.push(('i', "inconvenience")) }
-  if own.nights < cited.nights { excuses.push(('s', "length of stay")) }
-  if Int(own.loyalty) < Int(cited.loyalty) { excuses.push(('l', "loyalty")) }
+fn true_excuses(own: Case, cited: Case) -> List<(Text, Text)> {
+  var excuses = List<(Text, Text)>()
+  if Int(own.inconvenience) < Int(cited.inconvenience) { excuses.push(("i", "inconvenience")) }
+  if own.nights < cited.nights { excuses.push(("s", "length of stay")) }
+  if Int(own.loyalty) < Int(cited.loyalty) { excuses.push(("l", "loyalty")) }
   excuses
 }
 
-table expected_aftermath(verdict: Verdict, key: Char, is_true_excuse: Bool, is_owed: Bool) -> Str {
-  :upheld    | 'g' | _     | _     => "They shouldn't have had to ask, and they take off a star."
+table expected_aftermath(verdict: Verdict, key: Str, is_true_excuse: Bool, is_owed: Bool) -> Str {
+  :upheld    | "g" | _     | _     => "They shouldn't have had to ask, and they take off a star."
   :upheld    | _   | _     | _     => "Your excuse wasn't true. That's a star off, and another for having to ask."
   :unpaid    | _   | _     | _     => "They check out at once, with the robe."
-  :dismissed | 'g' | _     | true  => "They're owed it, but cited the wrong ruling. No payout, and no star off."
-  :dismissed | 'g' | _     | false => "You have to take back your promise, and they take off a star."
+  :dismissed | "g" | _     | true  => "They're owed it, but cited the wrong ruling. No payout, and no star off."
+  :dismissed | "g" | _     | false => "You have to take back your promise, and they take off a star."
   :dismissed | _   | true  | _     => "They can't argue with that. It was worth a try."
   :dismissed | _   | false | _     => "That isn't the excuse you gave, and they take off a star."
 }
@@ -159,51 +159,45 @@ test "a verdict follows from the cases that the player read, and charges the pri
 }
 
 test "Prof. Ito cites the upgrade that wins, and not the one that was heard of first" {
-  var app = App.new(135), session = ui.Session.new((80, 24))
-  challenge = press(edit session, edit app, "\r42443\r23254\r")
+  var driver = Driver.new(135)
+  challenge = driver.press("42443\r23254\r")
   expect challenge.contains("Prof. Ito is back")
   expect challenge.contains("But you gave Rev. Mbeki an upgrade on Monday!")
-  verdict = press(edit session, edit app, "g")
+  verdict = driver.press("g")
   expect verdict.contains("UPHELD.") and verdict.contains("$1,555 left")
   expect verdict.contains("Their review now: ★★★★☆")
 }
 
 test "Mr. Underhill will remember a star that his one-star review can't show" {
   (key, review) = each(("g", "★☆☆☆☆ (as low as it goes, but they'll remember)"), ("i", "★☆☆☆☆"))
-  var app = App.new(1), session = ui.Session.new((80, 24))
-  challenge = press(edit session, edit app, "\r13555\r")
+  var driver = Driver.new(1)
+  challenge = driver.press("13555\r")
   expect challenge.contains("Mr. Underhill is back") and challenge.contains("Mrs. Finch dinner")
-  verdict = press(edit session, edit app, key)
+  verdict = driver.press(key)
   expect verdict.contains("DISMISSED.") and between(verdict, "Their review now: ", "│") == review
-}
-
-// The words on the screen after the rules are put away and these keys are typed.
-fn words_after(seed: u32, keys: Str) -> Text {
-  var app = App.new(seed), session = ui.Session.new((80, 24))
-  words_of(press(edit session, edit app, "\r{keys}"))
 }
 
 const wrong_ruling = "They're owed it, but cited the wrong ruling. No payout, and no star off."
 
 test "giving in to Mr. Underhill takes no star, since the policy owes him the free night" {
   keys = "54435\r35154\rs\r"
-  expect words_after(1236, keys)
+  expect words_of(screen_after(1236, keys))
     .contains("Mr. Underhill is back “But you gave Mrs. Zamora a free night")
-  expect between(words_after(1236, "{keys}p\x1b[F"), "Mr. Underhill got", ".")
+  expect between(words_of(screen_after(1236, "{keys}p{end}")), "Mr. Underhill got", ".")
     .contains("is owed a free night")
-  verdict = words_after(1236, "{keys}g")
+  verdict = words_of(screen_after(1236, "{keys}g"))
   expect between(verdict, "The manager rules", "enter next")
     == "DISMISSED. The case is weaker on loyalty. {wrong_ruling} Their review now: ★★★☆☆"
   expect verdict.contains("$1,250 left 4.3 ★")
 }
 
 test "an untrue excuse to Mr. Underhill takes a star, whatever he's owed" {
-  verdict = words_after(1236, "54435\r35154\rs\rs")
+  verdict = words_of(screen_after(1236, "54435\r35154\rs\rs"))
   expect verdict.contains("Their review now: ★★☆☆☆") and verdict.contains("$1,250 left 4.1 ★")
 }
 
 test "giving in to Mr. Kaplan takes no star, since he's owed more than he asks for" {
-  verdict = words_after(99, "44252\rg")
+  verdict = words_of(screen_after(99, "44252\rg"))
   expect verdict.contains("Mr. Kaplan is back") and verdict.contains("an upgrade on Monday!")
   expect verdict.contains("DISMISSED.") and verdict.contains("$2,030 left 4.0 ★")
   expect verdict.contains("{wrong_ruling} Their review now: ★★☆☆☆")
@@ -211,16 +205,16 @@ test "giving in to Mr. Kaplan takes no star, since he's owed more than he asks f
 
 test "Mrs. Zamora asks for more than she's owed, and a later ruling doesn't give her star back" {
   keys = "54333\rg"
-  verdict = words_after(17, keys)
+  verdict = words_of(screen_after(17, keys))
   expect verdict.contains("3.9 ★ Mrs. Zamora is back")
   expect verdict.contains("You have to take back your promise, and they take off a star.")
-  page = words_after(17, "{keys}\r5p\x1b[F")
+  page = words_of(screen_after(17, "{keys}\r5p{end}"))
   expect between(page, "Mrs. Zamora got", ".").contains("is owed a free night")
   expect page.contains("left 4.1 ★")
 }
 
 test "a one-star guest who's owed what they ask for has no lost star to remember" {
-  verdict = words_after(14, "15523\rg")
+  verdict = words_of(screen_after(14, "15523\rg"))
   expect verdict.contains("Mrs. Zamora is back") and verdict.contains("DISMISSED.")
   expect verdict.contains("{wrong_ruling} Their review now: ★☆☆☆☆ enter next")
 }

@@ -1,16 +1,14 @@
+import ./driver { Driver, boating_keys, left, play_weeks, right, screen_after }
 import ./guests { Temper }
 import ./ledger { Ruling }
-import ./screens {
-  between, boating_keys, left, listing, meters, play_weeks, press, right, star_row, words_of,
-}
-import ./view { App }
+import ./screens { between, listing, meters, star_row, words_of }
 
-const offers: List<(Char, Remedy)> = [
-  ('1', :apology),
-  ('2', :breakfast),
-  ('3', :dinner),
-  ('4', :upgrade),
-  ('5', :free_night),
+const offers: List<(Text, Remedy)> = [
+  ("1", :apology),
+  ("2", :breakfast),
+  ("3", :dinner),
+  ("4", :upgrade),
+  ("5", :free_night),
 ]
 
 table manner(temper: Temper) -> Str {
@@ -171,17 +169,17 @@ test "the desk names the best ruling that this guest could cite, and a better on
 }
 
 test "the desk speaks of no rulings until there's one, or once it's been taken back" {
-  var app = App.new(9), session = ui.Session.new((80, 24))
+  var driver = Driver.new(9)
   no_rulings =
     "Precedent You've made no rulings yet. This guest has nothing to cite, yet. Your offer"
-  expect words_of(press(edit session, edit app, "\r")).contains(no_rulings)
-  expect press(edit session, edit app, "3").contains("Your rulings leave a gap here.")
-  expect words_of(press(edit session, edit app, "u")).contains(no_rulings)
+  expect words_of(driver.screen()).contains(no_rulings)
+  expect driver.press("3").contains("Your rulings leave a gap here.")
+  expect words_of(driver.press("u")).contains(no_rulings)
 }
 
 test "a free night that left by boat is forgotten at the desk, but not in the policy" {
-  var app = App.new(9), session = ui.Session.new((80, 24))
-  desk = words_of(press(edit session, edit app, "\r51111{right}b\r"))
+  var driver = Driver.new(9)
+  desk = words_of(driver.press("51111{right}b\r"))
   expect desk.contains("Tuesday $2,300 left") and desk.contains("Ms. Jolly")
   expect between(desk, "Precedent", "Your offer") == words_of("""
     Your rulings contradict each other here.
@@ -189,14 +187,13 @@ test "a free night that left by boat is forgotten at the desk, but not in the po
     Nobody here remembers that Mrs. Kowalski got a free night.
     """)
   expect not desk.contains("below precedent")
-  page = press(edit session, edit app, "p")
+  page = driver.press("p")
   expect page.contains("§1  Free night for anyone, over any complaint at all.")
   expect page.contains("You used 1 of 7 boat tickets.")
 }
 
 test "one guest who heard of a ruling keeps it alive" {
-  var app = App.new(9), session = ui.Session.new((80, 24))
-  desk = press(edit session, edit app, "\r51111{left}{right}b\rg\r")
+  desk = screen_after(9, "51111{left}{right}b\rg\r")
   expect desk.contains("Ms. Jolly") and not desk.contains("Nobody here remembers")
   expect between(desk, "[1]", "[5]").count("below precedent") == 4
 }

@@ -2,6 +2,7 @@
 import sockets { FakeSignals }
 import system { FakeEnv, FakeLog, FakeStdin, FakeStdout }
 import unix { FakeTerminal, SignalKind }
+import ./driver { ctrl_c }
 import ./screens { between }
 
 with Env = FakeEnv.new(),
@@ -21,8 +22,8 @@ test "resigning puts the terminal back and prints the policy" {
   expect Stdout.out.contains("§1  Breakfast for ")
 }
 
-// What's printed once these keys have ended the game and the screen has been put away.
-fn printed_after(keys: Str, seed: u32 = 1, exit_code: u8 = 0) -> Text {
+// What's printed once these keys, typed at the opening page, have ended the game.
+fn printed_after(seed: u32, keys: Str, exit_code: u8 = 0) -> Text {
   run_as_written()
   Env.arguments = ["--seed", "{seed}"]
   Stdout.out = []
@@ -31,12 +32,14 @@ fn printed_after(keys: Str, seed: u32 = 1, exit_code: u8 = 0) -> Text {
   text_after_screen()
 }
 
+const leave_full_screen = "\x1b[?1049l"
+
 fn text_after_screen() -> Text {
-  Stdout.out.utf8_lossy().cut_text("\x1b[?1049l").1 else panic("the screen wasn't put away")
+  Stdout.out.utf8_lossy().cut_text(leave_full_screen).1 else panic("the screen wasn't put away")
 }
 
 test "resigning after one happy guest earns no ending" {
-  printed = printed_after("\r5qy")
+  printed = printed_after(1, "\r5qy")
   expect printed.contains("\nRating: 5.0 stars. You resigned on Monday.\n\n")
   expect not printed.contains("Head office")
   expect printed.contains("§2  To everyone else, we are very sorry.")
@@ -45,68 +48,73 @@ test "resigning after one happy guest earns no ending" {
 test "the week isn't over until Sunday's pool has been left" {
   (keys, ending) =
     each(("qy", "You resigned on Sunday."), ("\rq", "You may keep your job, and your name tag."))
-  expect printed_after("\r33333".repeat(7) + keys).contains("\nRating: 3.8 stars. {ending}\n\n")
+  expect printed_after(1, "\r33333".repeat(7) + keys).contains("\nRating: 3.8 stars. {ending}\n\n")
+}
+
+test "offers that were taken back leave no trace in print" {
+  expect printed_after(9, "\r5u331u333qy") == printed_after(9, "\r33333qy")
 }
 
 test "Ctrl-C isn't a success" {
   run_as_written()
-  Stdin.after(1s, "\x03")
+  Stdin.after(1s, ctrl_c)
   expect main() == 130
 }
 
 test "Ctrl-C on the final policy prints it, with head office's verdict and the seed" {
   week = "\r" + "33333\r".repeat(7)
-  printed = printed_after("{week}\x03", exit_code: 130)
+  printed = printed_after(1, "{week}{ctrl_c}", exit_code: 130)
   expect printed.contains("Rating: 3.8 stars. You may keep your job, and your name tag.")
   expect printed.ends_with("To try this week again, pass --seed 1.\n")
-  expect printed == printed_after("{week}q")
+  expect printed == printed_after(1, "{week}q")
 }
 
 test "Ctrl-C before the week has closed resigns without asking" {
-  printed = printed_after(each("\r333\x03", "\r333q\x03"), seed: 9, exit_code: 130)
+  printed = printed_after(9, each("\r333{ctrl_c}", "\r333q{ctrl_c}"), exit_code: 130)
   expect printed.contains("Rating: 4.6 stars. You resigned on Monday.")
-  expect printed == printed_after("\r333qy", seed: 9)
+  expect printed == printed_after(9, "\r333qy")
 }
 
 test "Ctrl-C on the opening page prints the empty policy and the seed" {
-  expect printed_after("\x03", seed: 9, exit_code: 130).ends_with(
+  expect printed_after(9, ctrl_c, exit_code: 130).ends_with(
     "You made no rulings. It's the only safe policy.\n\nTo try this week again, pass --seed 9.\n"
   )
 }
 
 // q and then y quit from any screen. The keys that follow Ctrl-C would carry on from any scene.
-fn expect_ctrl_c_to_quit(keys: Str, seed: u32) {
-  expect printed_after("{keys}\x03n\rg\r1", seed, exit_code: 130) == printed_after("{keys}qy", seed)
+fn expect_ctrl_c_to_quit(seed: u32, keys: Str) {
+  expect printed_after(seed, "{keys}{ctrl_c}n\rg\r1", exit_code: 130)
+    == printed_after(seed, "{keys}qy")
 }
 
 test "Ctrl-C stops at once and prints what quitting does, at every scene and on every page" {
   (pool, sunday) = ("\r51111", "\r33333".repeat(7))
   scene: Text = each("", "\r5", "\r5u", "{pool}b", "{pool}\r", "{pool}\rg", sunday)
-  expect_ctrl_c_to_quit(scene + each("", "p", "?", "q", "pq"), 9)
+  expect_ctrl_c_to_quit(9, scene + each("", "p", "?", "q", "pq"))
 }
 
 test "Ctrl-C stops at once on the final policy too" {
-  expect_ctrl_c_to_quit("\r33333".repeat(7) + each("\r", "\rp", "\r?"), 9)
+  expect_ctrl_c_to_quit(9, "\r33333".repeat(7) + each("\r", "\rp", "\r?"))
 }
 
 // Forty keys are too few to close the week, after which a q would quit before Ctrl-C was pressed.
 test "Ctrl-C prints what quitting does, after any keys" (seed: u32, choices: [u8; 40]) {
   keys = "12345gislbup?qn\r\r\r"
-  expect_ctrl_c_to_quit(choices.map(choice => "{Char(keys[choice % keys.size])}").join(""), seed)
+  expect_ctrl_c_to_quit(seed, choices.map(choice => "{Char(keys[choice % keys.size])}").join(""))
 }
 
 test "Ctrl-C at the pool sails no boat" {
-  printed = printed_after("\r51111b\x03", exit_code: 130)
+  printed = printed_after(1, "\r51111b{ctrl_c}", exit_code: 130)
   expect printed.contains("You resigned on Monday.") and not printed.contains("boat tickets")
 }
 
 test "the seed that Ctrl-C prints replays a week that was given none" {
   run_as_written()
-  Stdin.after(1s, "\r135\x03")
+  Stdin.after(1s, "\r135{ctrl_c}")
   expect main() == 130
   printed = text_after_screen()
   seed = between(printed, "pass --seed ", ".").to_int() else panic("the seed isn't a number")
-  expect printed_after("\r135qy", u32(seed)) == printed
+  expect printed_after(u32(seed), "\r135qy") == printed
 }
 
 test "a signal from outside prints nothing" {
@@ -120,7 +128,7 @@ test "a signal from outside prints nothing" {
 
 test "the end of the input prints nothing" {
   Stdin.stays_open = false
-  expect printed_after("\r333", exit_code: 130) == ""
+  expect printed_after(1, "\r333", exit_code: 130) == ""
 }
 
 test "the terminal is put back after SIGTERM" {

@@ -1,8 +1,7 @@
-import extra/term_ui as ui
+import ./driver { Driver, play_weeks, right }
 import ./fixtures { middling, strongest, visitor, weakest }
 import ./guests { Guest }
-import ./screens { between, listing, play_weeks, press, right, words_of }
-import ./view { App }
+import ./screens { between, listing, words_of }
 
 // The memo for a week that ended with these books.
 fn text(resort: Resort) -> Text { as_text(write_up(resort, 0, :finished)) }
@@ -92,10 +91,10 @@ test "the line under the rating counts the tickets of boats that have sailed" {
     (last_ticket, "$1,200", "You used 6 of 7 boat tickets."),
     ("{last_ticket}\r", "$1,200", "You used 7 of 7 boat tickets."),
   )
-  var app = App.new(9), session = ui.Session.new((80, 24))
-  shown = press(edit session, edit app, "\r{keys}p").lines()
+  var driver = Driver.new(9)
+  shown = driver.press("{keys}p").lines()
   expect shown[4].contains("Rating so far") and shown[5].replace("┃", "").trim() == line
-  printed = printout(app.game).lines()
+  printed = printout(driver.app.game).lines()
   expect printed[2].starts_with("You spent {spent} of") and printed[4] == line
 }
 

@@ -1,7 +1,8 @@
-import ./screens {
-  between, boating_keys, left, listing, meters, play_weeks, press, right, words_of,
+import ./driver {
+  Driver, boating_keys, crowded_keys, crowded_seed, down, end, home, left, play_weeks, right,
+  screen_after,
 }
-import ./view { App }
+import ./screens { between, listing, meters, words_of }
 
 fn expected_gossip(resort: Resort, chat: Chat) -> Text {
   if chat.guests.size < 2 { return "Nobody to talk to." }
@@ -38,51 +39,42 @@ test "the pool shows each group, talking about a ruling that was made" {
     afloat = listed.filter(id => afternoon.aboard.has(id)).map(id => resort.stays[id].guest.name)
     boat = words_of("Boat {afloat.join(", ")} {expected_gossip(resort, chats[chats.size - 1])}")
     expect turn.body.contains(boat) == not afloat.is_empty()
-    match turn.key {
-      '<' => moves -= 1
-      '>' => moves += 1
-      '\r' => moves = 0
-      else => {}
-    }
+    if turn.key == left { moves -= 1 }
+    if turn.key == right { moves += 1 }
+    if turn.key == "\r" { moves = 0 }
   }
 }
 
 // Only Mrs. Kowalski has had a favor, and it's her last day.
 const monday = "51111"
 
-// Returns the text on the screen after the rules are put away and these keys are typed.
-fn screen_after(keys: Str, seed: u32 = 9) -> Text {
-  var app = App.new(seed), session = ui.Session.new((80, 24))
-  press(edit session, edit app, "\r{keys}")
-}
-
 test "the hot tub's two winners are forecast, and cost what was said" {
-  screen = words_of(screen_after(monday))
+  screen = words_of(screen_after(9, monday))
   expect screen.contains("Tonight: 2 winners, $400.")
   expect screen.contains(words_of("""
     Mr. Eriksen will win a free night, citing Mrs. Kowalski.
     Ms. Farouk will win a free night, citing Mrs. Kowalski.
     Swim-up bar
     """))
-  expect screen_after("{monday}\rg\rg").contains("$1,900 left")
+  expect screen_after(9, "{monday}\rg\rg").contains("$1,900 left")
 }
 
 test "a winner who'll walk out is counted" {
   keys = "55555\r55555\r11111"
-  screen = screen_after(keys)
+  screen = screen_after(9, keys)
   expect screen.contains("$500 left")
   expect screen.contains("Tonight: 3 winners, $600. That's more than you have.")
-  both_ends = screen + screen_after("{keys}\x1b[F")
+  both_ends = screen + screen_after(9, "{keys}{end}")
   expect both_ends.contains("Mr. Boateng will win a free night, citing Capt. Silva.")
   expect both_ends.contains("Mrs. Delgado will win a free night, citing Mrs. Kowalski.")
   expect both_ends.contains("Ms. Dubois will win a free night, citing Mrs. Kowalski.")
-  verdict = screen_after("{keys}\rg\rg\rg")
+  verdict = screen_after(9, "{keys}\rg\rg\rg")
   expect verdict.contains("Ms. Dubois is back") and verdict.contains("They check out at once")
 }
 
 test "a bluff isn't forecast" {
-  expect screen_after("13555", seed: 1).contains("Tonight: no winners.")
-  challenge = screen_after("13555\r", seed: 1)
+  expect screen_after(1, "13555").contains("Tonight: no winners.")
+  challenge = screen_after(1, "13555\r")
   expect challenge.contains("Mr. Underhill is back") and challenge.contains("Mrs. Finch dinner")
 }
 
@@ -97,7 +89,7 @@ test "the forecast that's on the screen at Enter is just what that evening's ver
   turns = play_weeks(8, rows: 60) + play_weeks(8, rows: 60, keys: boating_keys)
   var verdicts = Set<Text>()
   for at, turn in turns {
-    if turn.game.scene is not :pool(_) or turn.key != '\r' { continue }
+    if turn.game.scene is not :pool(_) or turn.key != "\r" { continue }
     last = turns[at..].first_where(later => later.after.scene is :complaint(_) | :closed)
       else panic("the evening didn't end")
     (noon, night) = (turn.game.resort, last.after.resort)
@@ -124,13 +116,13 @@ fn selected_name(screen: Str) -> Text { between(screen, "[", "]") }
 test "the arrows select each guest in the order listed, and wrap round" {
   names = ["Mr. Eriksen", "Mrs. Kowalski", "Ms. Farouk", "Mr. Quill", "Capt. Silva", "Mr. Eriksen"]
   for steps, name in names {
-    expect selected_name(screen_after(monday + right.repeat(steps))) == name
-    expect selected_name(screen_after(monday + left.repeat(5 - steps))) == name
+    expect selected_name(screen_after(9, monday + right.repeat(steps))) == name
+    expect selected_name(screen_after(9, monday + left.repeat(5 - steps))) == name
   }
 }
 
 test "the card gives what the guest knows so far, and not what they're about to hear" {
-  (first, second) = (words_of(screen_after(monday)), words_of(screen_after(monday + right)))
+  (first, second) = (words_of(screen_after(9, monday)), words_of(screen_after(9, monday + right)))
   expect first.contains("Last day Friday") and first.contains("Best story: none.")
   expect second.contains("Last day Monday")
   expect second.contains("Best story: a free night for Mrs. Kowalski.")
@@ -164,64 +156,60 @@ fn expected_card(resort: Resort, id: GuestId) -> Text {
 }
 
 test "each day starts at the first guest, and every guest's card agrees with the books" {
-  var app = App.new(u32(each(0..3))), session = ui.Session.new((80, 24))
+  var driver = Driver.at_opening_page(u32(each(0..3)))
   for key in "g\r2413".repeat(80).chars {
-    var screen = press(edit session, edit app, "{key}")
-    :pool(afternoon) = copy app.game.scene else continue
+    var screen = driver.press("{key}")
+    :pool(afternoon) = copy driver.app.game.scene else continue
     for at, id in afternoon.groups.flat_map(group => group) {
-      if at > 0 { screen = press(edit session, edit app, right) }
-      expect selected_name(screen) == app.game.resort.guest(id).name
-      expect words_of(screen).contains(expected_card(app.game.resort, id))
+      if at > 0 { screen = driver.press(right) }
+      expect selected_name(screen) == driver.app.game.resort.guest(id).name
+      expect words_of(screen).contains(expected_card(driver.app.game.resort, id))
     }
 
-    _ = press(edit session, edit app, "\r")
+    _ = driver.press("\r")
   }
 
-  expect app.game.scene is :closed
+  expect driver.app.game.scene is :closed
 }
-
-// With this seed and these keys, Sunday's pool has 30 guests.
-const crowded_seed = 1078
-const crowded_keys = "\r11111".repeat(7)
 
 test "in a pool of 30, the selected guest, their card and the total are always in view" {
   (key, step) = each((right, 1), (left, 29))
-  var app = App.new(crowded_seed), session = ui.Session.new((80, 24))
-  _ = press(edit session, edit app, crowded_keys)
-  :pool(afternoon) = copy app.game.scene else panic("it's the afternoon")
+  var driver = Driver.new(crowded_seed)
+  _ = driver.press(crowded_keys)
+  :pool(afternoon) = copy driver.app.game.scene else panic("it's the afternoon")
   guests = afternoon.guests()
   expect guests.size == 30
   for moves in 1..=30 {
     // Some moves follow a scroll to either end, and some are followed by another page.
-    typed = ["{key}", "\x1b[F{key}", "\x1b[H{key}", "{key}p\r"][moves % 4]
-    screen = press(edit session, edit app, typed)
+    typed = ["{key}", "{end}{key}", "{home}{key}", "{key}p\r"][moves % 4]
+    screen = driver.press(typed)
     id = guests[moves * step % 30]
-    expect selected_name(screen) == app.game.resort.guest(id).name
-    expect words_of(screen).contains(expected_card(app.game.resort, id))
+    expect selected_name(screen) == driver.app.game.resort.guest(id).name
+    expect words_of(screen).contains(expected_card(driver.app.game.resort, id))
     expect screen.contains("Tonight: no winners.")
   }
 }
 
 test "the pool's frames are as wide as the desk's, and its key help fits" {
-  (desk, lines) = (screen_after("").lines(), screen_after(monday).lines())
+  (desk, lines) = (screen_after(9, "").lines(), screen_after(9, monday).lines())
   expect lines[1..23].all(line => line.trim_end().char_count() == desk[1].trim_end().char_count())
   expect lines[23].trim_end()
     == "← → select  b boat  enter go on  u undo  p policy so far  ? rules  q resign"
 }
 
 test "a guest who's alone on the boat tells nobody, and getting off undoes it all" {
-  screen = words_of(screen_after("{monday}{right}b"))
+  screen = words_of(screen_after(9, "{monday}{right}b"))
   expect screen.contains("Mr. Eriksen, [Mrs. Kowalski] (boat), Ms. Farouk “All ")
   expect screen.contains(
     "Boat Mrs. Kowalski Nobody to talk to. Tonight: no winners. Boat tickets: 6"
   )
-  expect screen_after("{monday}{right}bb") == screen_after(monday + right)
-  expect screen_after(monday).contains("Boat tickets: 7")
+  expect screen_after(9, "{monday}{right}bb") == screen_after(9, monday + right)
+  expect screen_after(9, monday).contains("Boat tickets: 7")
 }
 
 test "two passengers talk, and a third is refused" {
   keys = "{monday}{right}b{right}{right}b"
-  expect words_of(screen_after(keys)).contains(words_of("""
+  expect words_of(screen_after(9, keys)).contains(words_of("""
     Swim-up bar  [Mr. Quill] (boat), Capt. Silva
                  Nobody to talk to.
     Boat         Mrs. Kowalski, Mr. Quill
@@ -229,41 +217,43 @@ test "two passengers talk, and a third is refused" {
                  Mr. Quill will win a free night, citing Mrs. Kowalski.
     Tonight: 1 winner, $200.
     """))
-  refused = screen_after("{keys}{right}b")
+  refused = screen_after(9, "{keys}{right}b")
   expect refused.contains("The boat is full.") and refused.contains("Boat tickets: 5")
-  expect words_of(refused.replace("The boat is full.", "")) == words_of(screen_after(keys + right))
-  expect screen_after("{keys}{right}b{left}") == screen_after(keys)
-  challenge = screen_after("{keys}{right}b\r")
+  expect words_of(refused.replace("The boat is full.", ""))
+    == words_of(screen_after(9, keys + right))
+  expect screen_after(9, "{keys}{right}b{left}") == screen_after(9, keys)
+  challenge = screen_after(9, "{keys}{right}b\r")
   expect challenge.contains("Mr. Quill is back")
   expect challenge.contains("Word got around: Mrs. Kowalski → Mr. Quill")
 }
 
 test "a passenger misses the story that's told ashore" {
   keys = "{monday}{left}{right}b"
-  screen = screen_after(keys)
+  screen = screen_after(9, keys)
   expect screen.contains("[Mr. Eriksen] (boat)")
   expect screen.count(" will win ") == 1 and screen.contains("Ms. Farouk will win")
-  expect words_of(screen_after("{keys}\rg\r")).contains("Tuesday $2,100 left")
+  expect words_of(screen_after(9, "{keys}\rg\r")).contains("Tuesday $2,100 left")
 }
 
 test "there's no eighth ticket" {
-  screen = screen_after("33333b{right}b\r".repeat(3) + "33333b{right}b")
+  screen = screen_after(9, "33333b{right}b\r".repeat(3) + "33333b{right}b")
   expect screen.contains("No tickets left.") and screen.contains("Boat tickets: 0")
   expect screen.count("(boat)") == 1
 }
 
 test "a full boat is the reason given, though the tickets have run out too" {
-  screen = screen_after("33333b\r" + "33333b{right}b\r".repeat(2) + "33333b{right}b{right}b")
+  screen = screen_after(9, "33333b\r" + "33333b{right}b\r".repeat(2) + "33333b{right}b{right}b")
   expect screen.contains("The boat is full.") and screen.contains("Boat tickets: 0")
 }
 
 test "the rules, the policy and a resignation leave the pool as it was" {
   (keys, stray) = ("{monday}{right}b{right}", "b{right}")
-  expect screen_after(keys + each("?{stray}\r", "p{stray}\r", "q{stray}n")) == screen_after(keys)
+  expect screen_after(9, keys + each("?{stray}\r", "p{stray}\r", "q{stray}n"))
+    == screen_after(9, keys)
 }
 
 test "in a pool of 30, the list scrolls to the boat" {
   keys = "{crowded_keys}b{right}b"
-  expect not screen_after(keys, crowded_seed).contains("│ Boat  ")
-  expect screen_after(keys + "\x1b[B".repeat(20), crowded_seed).contains("│ Boat  ")
+  expect not screen_after(crowded_seed, keys).contains("│ Boat  ")
+  expect screen_after(crowded_seed, keys + down.repeat(20)).contains("│ Boat  ")
 }

@@ -1,14 +1,9 @@
+import ./driver { Driver }
 import ./resort { Verdict }
-import ./screens { between, press, words_of }
-import ./view { App }
-
-fn opening_page() -> Text {
-  var app = App.new(1), session = ui.Session.new((80, 24))
-  press(edit session, edit app, "")
-}
+import ./screens { between, words_of }
 
 test "the opening page warns of walkouts, and fits 80 by 24 without scrolling" {
-  page = opening_page()
+  page = Driver.at_opening_page(1).screen()
   expect between(words_of(page), "Evening", "Sunday")
     .contains("If they win and you can't pay, they walk out and leave no stars.")
   expect page.contains("Head office writes down your policy.")
@@ -16,7 +11,7 @@ test "the opening page warns of walkouts, and fits 80 by 24 without scrolling" {
 }
 
 test "the opening page explains the boat" {
-  rule = between(words_of(opening_page()), "The boat", "Evening")
+  rule = between(words_of(Driver.at_opening_page(1).screen()), "The boat", "Evening")
   for words in ["← →", "press b", "only talk to each other", "2 seats", "7 free tickets"] {
     expect rule.contains(words)
   }
@@ -30,5 +25,5 @@ table words_for(verdict: Verdict) -> Str {
 }
 
 test "the rules cover every way that a challenge can end" {
-  expect words_of(opening_page()).contains(words_for(each(Verdict.all)))
+  expect words_of(Driver.at_opening_page(1).screen()).contains(words_for(each(Verdict.all)))
 }

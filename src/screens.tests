@@ -1,54 +1,6 @@
-// Plays weeks by the keys, so that each view's tests can compare what it shows with the books.
-// The words are spelled out again here, since a slip in the program's own would be on both sides.
-import random
-import extra/term_ui as ui
+// Reads screens, and says what they should show. The words are spelled out again here, since a slip
+// in the program's own would be on both sides.
 import ./cases { Case, Remedy }
-import ./game { Game }
-import ./view { App }
-
-// The player sees `game` on the screen, and presses `key`, which leads to `after`. `status` is the
-// screen's top line and `body` is the rest, each as one line of words.
-pub data Turn { game: Game, status: Text, body: Text, key: Char, after: Game }
-
-pub const left = "\x1b[D"
-pub const right = "\x1b[C"
-
-// Every scene gets every scene's keys. The offers are dear enough that the money often runs out.
-const shore_keys = "112345gisl\r\r\r"
-
-// These use the boat too. < and > stand for the arrows.
-pub const boating_keys = "112345gisl\r\r<>>>bbbb"
-
-pub fn play_weeks(count: u32, rows: Int = 24, keys: Str = shore_keys) -> List<Turn> {
-  var turns = List<Turn>()
-  for seed in 0..count {
-    var app = App.new(seed), session = ui.Session.new((80, rows)), rng = random.new(seed)
-    var screen = press(edit session, edit app, "\r")
-    while app.game.scene is not :closed {
-      game = app.game
-      key = Char(keys[rng.below(keys.size)])
-      next = press(edit session, edit app, "{key}".replace("<", left).replace(">", right))
-      (status, some(body)) = screen.cut('\n') else panic("the screen has only one line")
-      turns.push(Turn {
-        game,
-        status: words_of(status),
-        body: words_of(body),
-        key,
-        after: app.game,
-      })
-
-      screen = next
-    }
-  }
-
-  turns
-}
-
-// A Session runs the view with no terminal.
-pub fn press(edit session: ui.Session, edit app: App, typed: Str) -> Text {
-  session.send_keys(typed)
-  session.render((edit provider) => with ui.View = edit provider { view.show(edit app) }).text()
-}
 
 // Leaves out borders and spacing, so that it doesn't matter where a line wraps.
 pub fn words_of(screen: Str) -> Text {

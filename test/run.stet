@@ -5,6 +5,8 @@ import settings
 import tasks
 import extra/tui
 
+const left = "\x1b[D"
+
 // Plays the program's output on `screen`, which is a terminal emulator, until that shows `text`.
 fn wait_for(terminal: net.Conn, edit screen: tui.Pane, text: Str) {
   while not screen.frame(0).text().contains(text) {
@@ -36,7 +38,7 @@ fn main() {
   wait_for(terminal, edit screen, "$2,475 left")
 
   // Monday's last guest at the pool takes the boat.
-  terminal.add("2222\x1b[Db".bytes)
+  terminal.add("2222{left}b".bytes)
   wait_for(terminal, edit screen, "] (boat)")
 
   // Each scene ignores the others' keys, so every round of these gets the week further on.
