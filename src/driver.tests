@@ -11,6 +11,7 @@ pub const right = "\x1b[C"
 pub const down = "\x1b[B"
 pub const home = "\x1b[H"
 pub const end = "\x1b[F"
+pub const escape = "\x1b"  // This has to be typed last, since before another key it means Alt.
 pub const ctrl_c = "\x03"
 
 // With this seed and these keys, Sunday's pool has 30 guests.

@@ -1,6 +1,7 @@
 // These tests run the real main on a fake terminal. Time is simulated, so waiting takes no time.
 import sockets { FakeSignals }
 import system { FakeEnv, FakeLog, FakeStdin, FakeStdout }
+import tasks { Exit }
 import unix { FakeTerminal, SignalKind }
 import ./driver { ctrl_c }
 import ./screens { between }
@@ -49,6 +50,12 @@ test "the week isn't over until Sunday's pool has been left" {
   (keys, ending) =
     each(("qy", "You resigned on Sunday."), ("\rq", "You may keep your job, and your name tag."))
   expect printed_after(1, "\r33333".repeat(7) + keys).contains("\nRating: 3.8 stars. {ending}\n\n")
+}
+
+test "a week of breakfasts ends in towels" {
+  printed = printed_after(9, "\r" + "22222\r".repeat(7) + "q")
+  expect printed.contains("You spent $875 of $2,500 on 35 guests, and lost 0 of 0 challenges.")
+  expect printed.contains("Rating: 2.5 stars. You've been moved to towels.")
 }
 
 test "offers that were taken back leave no trace in print" {
@@ -169,4 +176,14 @@ test "--seed chooses the week" {
 test "a bad seed is refused" {
   Env.arguments = ["--seed", each("-1", "4294967296", "pool")]
   expect main() == 2
+}
+
+test "--help prints the usage, and needs no terminal" {
+  Terminal.attached = false
+  Env.arguments = ["--help"]
+
+  // It quits without returning, which would end the test too if main had no task of its own.
+  tasks.each_index(1, _ => { _ = main() })
+  expect Exit.quit.calls.map(call => call.args.code) == [0]
+  expect Stdout.out.contains("--seed N")
 }

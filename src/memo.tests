@@ -103,6 +103,10 @@ test fate {
   44 => "You're promoted to a desk with a chair."
   40 => "You're promoted to a desk with a chair."
   39 => "You may keep your job, and your name tag."
+  33 => "You may keep your job, and your name tag."
+  32 => "You've been moved to towels."
+  25 => "You've been moved to towels."
+  24 => "You're fired. You receive an apology."
 }
 
 // A printed clause, as someone who has only the memo would understand it.

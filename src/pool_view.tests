@@ -197,6 +197,41 @@ test "the pool's frames are as wide as the desk's, and its key help fits" {
     == "← → select  b boat  enter go on  u undo  p policy so far  ? rules  q resign"
 }
 
+// The heads of each group in the water, from left to right.
+fn heads(screen: Str) -> List<Text> {
+  water = screen.lines().first_where(line => line.contains("~~~")) else panic("there's no water")
+  words_of(water)
+    .replace("~~", " ")
+    .words()
+    .map(group => copy group.trim_chars("~"))
+    .filter(group => not group.is_empty())
+}
+
+test "the water has a head for each guest ashore, and ?! above each group that has news" {
+  screen = screen_after(9, monday)
+  expect heads(screen) == ["o~o~o", "o~o"]
+  (above, water) = (screen.lines()[2], screen.lines()[3])
+  expect words_of(above) == "?! ?!"
+  for column, char in above.char_list() {
+    if char == '?' {
+      expect water.char_list()[column - 1..=column + 1] == ['o', '~', 'o']
+    }
+  }
+
+  expect heads(screen_after(9, "{monday}b")) == ["o~o", "o~o"]
+}
+
+test "on a shorter terminal, the water makes way for the list, the total and the card" {
+  var driver = Driver.new(9, (80, 23))
+  screen = driver.press(monday)
+  lines = screen.lines()
+  expect not screen.contains("~")
+  expect lines[1].contains("Meanwhile, at the pool") and lines[2].starts_with("│ Hot tub")
+  expect screen.contains("Tonight: 2 winners, $400.")
+  card = expected_card(driver.app.game.resort, 1)
+  expect card.starts_with("Mr. Eriksen") and words_of(screen).contains(card)
+}
+
 test "a guest who's alone on the boat tells nobody, and getting off undoes it all" {
   screen = words_of(screen_after(9, "{monday}{right}b"))
   expect screen.contains("Mr. Eriksen, [Mrs. Kowalski] (boat), Ms. Farouk “All ")
