@@ -54,6 +54,16 @@ test "a challenge shows the ruling that was made, each guest's own case, and the
   expect cites_earlier_day and is_secondhand
 }
 
+test "a challenger quotes the ruling, and says how they heard of it" {
+  keys = "13121\r"
+  expect screen_after(1, keys).contains("is back")
+  expect screen_after(1, keys).contains("“But you gave ") and screen_after(1, keys).contains(" → ")
+  expect screen_after(1, keys + "1\r") == screen_after(1, keys)
+  for key in ["g", "i", "s", "l"] {
+    expect screen_after(1, keys + key).contains("The manager rules")
+  }
+}
+
 table reply_for(key: Str) -> Reply? {
   "g"  => :concede
   "i"  => :distinguish(:inconvenience)

@@ -33,6 +33,13 @@ test "the desk shows the case of the guest who's there" {
   }
 }
 
+test "a complaint shows its three counts and the price list" {
+  screen = screen_after(1, "")
+  for text in ["Inconvenience", "Length of stay", "Loyalty", "[3] Dinner      $60"] {
+    expect screen.contains(text)
+  }
+}
+
 data Memory { remembered: List<Ruling> = [], forgotten: List<Ruling> = [] }
 
 fn sort_rulings(resort: Resort) -> Memory {
@@ -115,6 +122,8 @@ test "each key grants the remedy that's beside it, and other keys grant none" {
   }
 }
 
+test "a number pays for its remedy" { expect screen_after(1, "23").contains("$2,415 left") }
+
 table expected_outlook(guests_settled: Int, sign_of_gap: Int) -> Str {
   0 | _ => "You've made no rulings yet."
   _ | 1 => "Your rulings leave a gap here."
@@ -166,6 +175,14 @@ test "the desk names the best ruling that this guest could cite, and a better on
   for rare in ["yet. Nobody here remembers", "a case. Nobody here remembers"] {
     expect turns.any(turn => turn.body.contains(rare))
   }
+}
+
+test "the desk warns of gaps, and of offers that could be challenged" {
+  expect screen_after(1, "3").contains("Your rulings leave a gap here.")
+  expect screen_after(1, "13").contains("below precedent")
+  expect screen_after(1, "13").contains("with no better a case")
+  expect screen_after(1, "1312").contains("could cite this")
+  expect screen_after(1, "1312").contains("Front desk")
 }
 
 test "the desk speaks of no rulings until there's one, or once it's been taken back" {

@@ -13,16 +13,6 @@ with Env = FakeEnv.new(),
   Stdout, Console = FakeStdout.new(),
   Terminal = FakeTerminal.new()
 
-test "resigning puts the terminal back and prints the policy" {
-  // If the q were lost, the program would rightly keep running.
-  run_as_written()
-  Stdin.after(1s, "\r2")
-  Stdin.after(2s, "qy")
-  expect main() == 0 and Terminal.mode is :normal
-  expect Stdout.out.contains("Front desk")
-  expect Stdout.out.contains("§1  Breakfast for ")
-}
-
 // What's printed once these keys, typed at the opening page, have ended the game.
 fn printed_after(seed: u32, keys: Str, exit_code: u8 = 0) -> Text {
   run_as_written()
@@ -37,6 +27,18 @@ const leave_full_screen = "\x1b[?1049l"
 
 fn text_after_screen() -> Text {
   Stdout.out.utf8_lossy().cut_text(leave_full_screen).1 else panic("the screen wasn't put away")
+}
+
+// ## Quitting
+
+test "resigning puts the terminal back and prints the policy" {
+  // If the q were lost, the program would rightly keep running.
+  run_as_written()
+  Stdin.after(1s, "\r2")
+  Stdin.after(2s, "qy")
+  expect main() == 0 and Terminal.mode is :normal
+  expect Stdout.out.contains("Front desk")
+  expect Stdout.out.contains("§1  Breakfast for ")
 }
 
 test "resigning after one happy guest earns no ending" {
@@ -62,11 +64,7 @@ test "offers that were taken back leave no trace in print" {
   expect printed_after(9, "\r5u331u333qy") == printed_after(9, "\r33333qy")
 }
 
-test "Ctrl-C isn't a success" {
-  run_as_written()
-  Stdin.after(1s, ctrl_c)
-  expect main() == 130
-}
+// ## Ctrl-C
 
 test "Ctrl-C on the final policy prints it, with head office's verdict and the seed" {
   week = "\r" + "33333\r".repeat(7)
@@ -124,6 +122,8 @@ test "the seed that Ctrl-C prints replays a week that was given none" {
   expect printed_after(u32(seed), "\r135qy") == printed
 }
 
+// ## Signals, and the end of the input
+
 test "a signal from outside prints nothing" {
   run_as_written()
   signal: SignalKind = each(:int, :term, :hup, :quit)
@@ -133,17 +133,19 @@ test "a signal from outside prints nothing" {
   expect Signals.exit_signal == signal and text_after_screen() == ""
 }
 
-test "the end of the input prints nothing" {
-  Stdin.stays_open = false
-  expect printed_after(1, "\r333", exit_code: 130) == ""
-}
-
 test "the terminal is put back after SIGTERM" {
   run_as_written()  // If the signal were lost, the program would rightly keep running.
   Signals.after(1s, :term)
   _ = main()
   expect Terminal.mode is :normal and Signals.exit_signal == :term
 }
+
+test "the end of the input prints nothing" {
+  Stdin.stays_open = false
+  expect printed_after(1, "\r333", exit_code: 130) == ""
+}
+
+// ## Starting
 
 test "it says so if there's no terminal, for its input, its output or both" {
   run_as_written()

@@ -4,6 +4,11 @@ import ./driver {
 }
 import ./screens { between, listing, meters, words_of }
 
+// Only Mrs. Kowalski has had a favor, and it's her last day.
+const monday = "51111"
+
+// ## The groups
+
 fn expected_gossip(resort: Resort, chat: Chat) -> Text {
   if chat.guests.size < 2 { return "Nobody to talk to." }
   told = chat.best_story else return "Nothing new. They discuss the weather."
@@ -45,8 +50,12 @@ test "the pool shows each group, talking about a ruling that was made" {
   }
 }
 
-// Only Mrs. Kowalski has had a favor, and it's her last day.
-const monday = "51111"
+test "the day's rulings are talked over at the pool" {
+  expect screen_after(1, "11511").contains("A whole free night for")
+  expect screen_after(1, "11111\r").contains("Tuesday")
+}
+
+// ## The forecast
 
 test "the hot tub's two winners are forecast, and cost what was said" {
   screen = words_of(screen_after(9, monday))
@@ -110,6 +119,8 @@ test "the forecast that's on the screen at Enter is just what that evening's ver
 
   expect verdicts.size == 3
 }
+
+// ## The selection and the card
 
 fn selected_name(screen: Str) -> Text { between(screen, "[", "]") }
 
@@ -197,6 +208,8 @@ test "the pool's frames are as wide as the desk's, and its key help fits" {
     == "← → select  b boat  enter go on  u undo  p policy so far  ? rules  q resign"
 }
 
+// ## The water
+
 // The heads of each group in the water, from left to right.
 fn heads(screen: Str) -> List<Text> {
   water = screen.lines().first_where(line => line.contains("~~~")) else panic("there's no water")
@@ -231,6 +244,8 @@ test "on a shorter terminal, the water makes way for the list, the total and the
   card = expected_card(driver.app.game.resort, 1)
   expect card.starts_with("Mr. Eriksen") and words_of(screen).contains(card)
 }
+
+// ## The boat
 
 test "a guest who's alone on the boat tells nobody, and getting off undoes it all" {
   screen = words_of(screen_after(9, "{monday}{right}b"))
