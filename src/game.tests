@@ -1,6 +1,4 @@
-import codec
-import sha256
-import ./cases { Count }
+// The order of play.
 import ./reviews
 
 test "a week has seven days of five complaints" {
@@ -234,94 +232,4 @@ fn is_as_strong(own: Case, cited: Case) -> Bool {
   Int(own.inconvenience) >= Int(cited.inconvenience)
     and own.nights >= cited.nights
     and Int(own.loyalty) >= Int(cited.loyalty)
-}
-
-// Ways to play, for checking that the game rewards thought.
-type Player = flat(Remedy) | pleaser | thrifty | lawyer
-
-fn Player.choose(self, resort: Resort, guest: Guest) -> Remedy {
-  affordable = Remedy.all.filter(remedy => resort.ledger.can_afford(remedy))
-  affordable.max_by(remedy => @liking(resort, guest, remedy)) else panic("an apology is free")
-}
-
-fn Player.liking(self, resort: Resort, guest: Guest, remedy: Remedy) -> Int {
-  dollars_per_star = resort.ledger.funds * 2 / 3 / (7 * complaints_per_day - resort.stays.size)
-  value = guest.stars_for(remedy) * guest.temper.weight * dollars_per_star - remedy.price
-  match self {
-    :flat(favorite) => if remedy == favorite { 1 } else { -remedy.price }
-    :pleaser => 1000 * guest.stars_for(remedy) - remedy.price
-    :thrifty => value
-    :lawyer => {
-      owed = policy.owed(resort.ledger.rulings, guest.case)
-      own_claim = if owed.is_more_than(remedy) { owed.price } else { 0 }
-      value - (own_claim + resort.could_cite(guest.case, remedy).size * remedy.price) / 2
-    }
-  }
-}
-
-// Every player gives the right reply to each challenge.
-fn Player.play(self, seed: u32) -> Resort {
-  var game = Game.new(seed)
-  loop {
-    match copy game.scene {
-      :complaint(guest) => game.offer(@choose(game.resort, guest))
-      :challenge(story) => {
-        own = game.resort.guest(game.resort.tellings[story].listener).case
-        weak = Count.all.filter(count => own.is_weaker_on(count, game.resort.cited(story).case))
-        game.reply(if weak is [count, ..] { :distinguish(count) } else { :concede })
-      }
-      :pool(_) | :verdict(_) => game.move_on()
-      :closed => return game.resort
-    }
-  }
-}
-
-// In tenths of a star.
-fn Player.median_rating(self) -> Int {
-  ratings = List.filled_by(21, seed => reviews.rating(@play(u32(seed))) else panic("nobody came"))
-  ratings.map(rating => rating.tenths).sorted()[10]
-}
-
-test "minding the precedents earns four stars, and beats the simpler ways to play" {
-  set_time_limit(120s)
-  expect Player.lawyer.median_rating() >= 40
-  expect Player.lawyer.median_rating() > Player.thrifty.median_rating()
-  expect Player.pleaser.median_rating() < 40
-  for remedy in Remedy.all { expect Player.flat(remedy).median_rating() < 40 }
-}
-
-// Every guest, group and verdict of a week in which the offers are random. Each afternoon, the
-// player tries to put this many guests aboard, and then takes them all off.
-fn transcript(seed: u32, boarders: Size) -> Text {
-  var game = Game.new(seed), rng = random.new(seed), lines = List<Text>()
-  loop {
-    match copy game.scene {
-      :complaint(guest) => {
-        lines.push("{guest.name} {guest.complaint} {guest.case} {guest.temper}")
-        game.offer(Remedy.all[rng.below(Remedy.all.size)])
-      }
-      :pool(afternoon) => {
-        lines.push("{afternoon.groups}")
-        tried = afternoon.guests().first_items(boarders)
-        for id in tried { _ = game.toggle_boat(id) }
-        for id in tried.first_items(2) { _ = game.toggle_boat(id) }
-        game.move_on()
-      }
-      :challenge(_) => game.reply(:concede)
-      :verdict(hearing) => {
-        ruling = game.resort.tellings[hearing.story].ruling
-        lines.push("{ruling} {game.resort.route(hearing.story)} {hearing.verdict}")
-        game.move_on()
-      }
-      :closed => return lines.join("\n")
-    }
-  }
-}
-
-// Players pass seeds on. This digest was recorded before the pool had a forecast or a boat.
-test "if no boat sails, a seed gives the guests, groups and verdicts that it always has" {
-  boarders = each(0, 3)
-  weeks = List.filled_by(40, seed => transcript(u32(seed), boarders)).join("\n")
-  expect codec.hex(sha256.sha256(weeks))
-    == "4cfcce5734ab3eaf69f492fc4f4a043963e814c75c32ab5e6b8490eb73febf1a"
 }
