@@ -1,6 +1,10 @@
-import ./driver { Driver, end, play_weeks, screen_after }
+import ./driver { Driver, Turn, end, play_weeks, screen_after }
+import ./guests { Guest }
+import ./ledger { GuestId, Ruling }
 import ./resort { Reply, Verdict }
 import ./screens { between, listing, meters, star_row, words_of }
+
+// ## The challenge
 
 // What a challenger should say and show, going by the books as they were before the verdict.
 fn expected_challenge(resort: Resort, story: TellingId) -> Text {
@@ -64,6 +68,16 @@ test "a challenger quotes the ruling, and says how they heard of it" {
   }
 }
 
+test "Prof. Ito cites the upgrade that wins, and not the one that was heard of first" {
+  var driver = Driver.new(135)
+  challenge = driver.press("42443\r23254\r")
+  expect challenge.contains("Prof. Ito is back")
+  expect challenge.contains("But you gave Rev. Mbeki an upgrade on Monday!")
+  verdict = driver.press("g")
+  expect verdict.contains("UPHELD.") and verdict.contains("$1,555 left")
+  expect verdict.contains("Their review now: ★★★★☆")
+}
+
 table reply_for(key: Str) -> Reply? {
   "g"  => :concede
   "i"  => :distinguish(:inconvenience)
@@ -89,6 +103,8 @@ test "each key gives the reply that's beside it, and other keys give none" {
   expect "gisl12345\r".chars.all(key => pressed.has("{key}"))
 }
 
+// ## The verdict
+
 // The keys of the excuses that are true, each with the manager's word for it.
 fn true_excuses(own: Case, cited: Case) -> List<(Text, Text)> {
   var excuses = List<(Text, Text)>()
@@ -108,74 +124,108 @@ table expected_aftermath(verdict: Verdict, key: Str, is_true_excuse: Bool, is_ow
   :dismissed | _   | false | _     => "That isn't the excuse you gave, and they take off a star."
 }
 
-// How many stars the manager's words say are taken.
-fn stars_said_to_go(ending: Str) -> Int { ending.count("a star") + ending.count("and another") }
+// What the manager should decide, charge and say.
+data Decision { verdict: Verdict, charge: Int = 0, words: Text }
+
+fn expected_decision(guest: Guest, cited: Ruling, funds: Int) -> Decision {
+  remedy = listing(cited.remedy)
+  weak_counts = true_excuses(guest.case, cited.case).map(each => each.1).join(" and ")
+  if not weak_counts.is_empty() {
+    Decision { verdict: :dismissed, words: "DISMISSED. The case is weaker on {weak_counts}." }
+  } else if remedy.price > funds {
+    Decision { verdict: :unpaid, words: "UPHELD, and you haven't got ${remedy.price}." }
+  } else {
+    words = "UPHELD. {guest.name} gets {remedy.phrase}, for ${remedy.price}."
+    Decision { verdict: :upheld, charge: remedy.price, words }
+  }
+}
+
+// A reply that was given, and what should come of it. `screen` is the verdict that was shown.
+data Trial {
+  before: Resort,
+  after: Resort,
+  story: TellingId,
+  guest: GuestId,
+  decision: Decision,
+  aftermath: Text,
+  screen: Text,
+}
+
+fn trial_of(turn: Turn, next: Turn) -> Trial? {
+  (:challenge(story), :verdict(_)) = (turn.game.scene, turn.after.scene) else return none
+  before = turn.game.resort
+  told = before.tellings[story]
+  (guest, cited) = (before.stays[told.listener].guest, before.ledger.rulings[told.ruling])
+  decision = expected_decision(guest, cited, before.ledger.funds)
+  is_true_excuse = true_excuses(guest.case, cited.case).any(each => each.0 == turn.key)
+  is_owed = before.ledger.rulings.any(ruling => {
+    true_excuses(guest.case, ruling.case).is_empty()
+      and listing(ruling.remedy).price >= listing(cited.remedy).price
+  })
+
+  Trial {
+    before,
+    after: turn.after.resort,
+    story,
+    guest: told.listener,
+    aftermath: expected_aftermath(decision.verdict, turn.key, is_true_excuse, is_owed),
+    decision,
+    screen: next.body,
+  }
+}
+
+// Every challenge of eight weeks, in order.
+fn play_trials() -> List<Trial> {
+  turns = play_weeks(8)
+  var trials = List<Trial>()
+  for at in 1..turns.size {
+    if trial_of(turns[at - 1], turns[at]) is some(trial) { trials.push(trial) }
+  }
+
+  trials
+}
 
 test "a verdict follows from the cases that the player read, and charges the price that it names" {
-  var aftermaths = Set<Text>(), taken_so_far = Map<Size, Int>(), at_one_star = Set<(Int, Int)>()
-  turns = play_weeks(8)
-  for at, turn in turns {
-    (:challenge(story), :verdict(hearing)) = (turn.game.scene, turn.after.scene) else continue
-    resort = turn.game.resort
-    guest = resort.stays[resort.tellings[story].listener].guest
-    cited = resort.ledger.rulings[resort.tellings[story].ruling]
-    remedy = listing(cited.remedy)
-    excuses = true_excuses(guest.case, cited.case)
-    (verdict, charge, words) = if not excuses.is_empty() {
-      (
-        Verdict.dismissed,
-        0,
-        "DISMISSED. The case is weaker on {excuses.map(each => each.1).join(" and ")}.",
-      )
-    } else if remedy.price > resort.ledger.funds {
-      (Verdict.unpaid, 0, "UPHELD, and you haven't got ${remedy.price}.")
-    } else {
-      (
-        Verdict.upheld,
-        remedy.price,
-        "UPHELD. {guest.name} gets {remedy.phrase}, for ${remedy.price}.",
-      )
-    }
-
-    is_owed = resort.ledger.rulings.any(ruling => {
-      true_excuses(guest.case, ruling.case).is_empty()
-        and listing(ruling.remedy).price >= remedy.price
-    })
-
-    ending = expected_aftermath(verdict, turn.key, excuses.any(each => each.0 == turn.key), is_owed)
-    aftermaths.add(ending)
-    expect turn.after.resort.ledger.funds == resort.ledger.funds - charge
-
-    // If the review falls by less than the manager says, the screen has to account for the rest.
-    if resort.hearings.is_empty() { taken_so_far.clear() }
-    edit earlier = taken_so_far.get_or_insert(hearing.guest, 0)
-    (said, stars) = (stars_said_to_go(ending), reviews.stars(turn.after.resort, hearing.guest))
-    fall = max(guest.stars_for(turn.after.resort.received(hearing.guest)) - earlier, 1) - stars
-    earlier += said
-    remark = if fall < said { " (as low as it goes, but they'll remember)" } else { "" }
-    if stars == 1 { at_one_star.add((said, fall)) }
-    expect turns[at + 1].body == words_of("""
-      {expected_challenge(resort, story)}
+  trials = play_trials()
+  for trial in trials {
+    expect trial.after.ledger.funds == trial.before.ledger.funds - trial.decision.charge
+    expect trial.screen.cut_text(" Their review now: ").0 == words_of("""
+      {expected_challenge(trial.before, trial.story)}
       The manager rules
-      {words}
-      {ending}
-      Their review now: {star_row(stars)}{remark}
-      enter next  p policy so far  ? rules  q resign
+      {trial.decision.words}
+      {trial.aftermath}
       """)
   }
 
-  expect aftermaths.size == 7
-  expect at_one_star.has_all(Set.of([(0, 0), (1, 0), (1, 1), (2, 0), (2, 1), (2, 2)]))
+  expect Set.of(trials.map(trial => trial.aftermath)).size == 7
 }
 
-test "Prof. Ito cites the upgrade that wins, and not the one that was heard of first" {
-  var driver = Driver.new(135)
-  challenge = driver.press("42443\r23254\r")
-  expect challenge.contains("Prof. Ito is back")
-  expect challenge.contains("But you gave Rev. Mbeki an upgrade on Monday!")
-  verdict = driver.press("g")
-  expect verdict.contains("UPHELD.") and verdict.contains("$1,555 left")
-  expect verdict.contains("Their review now: ★★★★☆")
+// How many stars the manager's words say are taken.
+fn Trial.stars_said_to_go(self) -> Int {
+  @aftermath.count("a star") + @aftermath.count("and another")
+}
+
+// What this guest's review would be now, had this trial taken nothing. `earlier` ends with the
+// other trials of its week.
+fn Trial.stars_at_stake(self, earlier: [Trial]) -> Int {
+  own = earlier.last_items(@before.hearings.size).filter(trial => trial.guest == @guest)
+  earned = @after.guest(@guest).stars_for(@after.received(@guest))
+  max(earned - own.sum(trial => trial.stars_said_to_go()), 1)
+}
+
+test "a verdict says that they'll remember just if the review falls by less than the manager says" {
+  trials = play_trials()
+  var at_one_star = Set<(Int, Int)>()
+  for at, trial in trials {
+    (said, stars) = (trial.stars_said_to_go(), reviews.stars(trial.after, trial.guest))
+    fall = trial.stars_at_stake(trials[..at]) - stars
+    remark = if fall < said { " (as low as it goes, but they'll remember)" } else { "" }
+    expect trial.screen.cut_text(" Their review now: ").1
+      == words_of("{star_row(stars)}{remark} enter next  p policy so far  ? rules  q resign")
+    if stars == 1 { at_one_star.add((said, fall)) }
+  }
+
+  expect at_one_star.has_all(Set.of([(0, 0), (1, 0), (1, 1), (2, 0), (2, 1), (2, 2)]))
 }
 
 test "Mr. Underhill will remember a star that his one-star review can't show" {
@@ -186,6 +236,8 @@ test "Mr. Underhill will remember a star that his one-star review can't show" {
   verdict = driver.press(key)
   expect verdict.contains("DISMISSED.") and between(verdict, "Their review now: ", "│") == review
 }
+
+// ## Giving in
 
 const wrong_ruling = "They're owed it, but cited the wrong ruling. No payout, and no star off."
 
