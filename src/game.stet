@@ -48,7 +48,7 @@ pub type Game {
   }
   // The guest who's challenging is still here, and was told the story that they cite.
   claim if @scene is :challenge(story) {
-    @resort.tellings.get(story) is some(told) and @resort.is_here(told.listener)
+    @resort.tellings.get(story) is some(told) and @resort.is_staying_by_rule(told.listener)
   }
   // They aren't bluffing for a remedy that they could win.
   claim if @scene is :challenge(story) {

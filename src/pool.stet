@@ -18,7 +18,7 @@ pub data Outcome { chats: List<Chat>, evening: Resort }
 // Everyone who's staying is at the pool, and nobody else is.
 pub spec fn Afternoon.has_everyone(self, resort: Resort) -> Bool {
   every id: GuestId {
-    resort.is_here(id) == any group in @groups { group.has(id) }
+    resort.is_staying_by_rule(id) == any group in @groups { group.has(id) }
   }
 }
 
@@ -69,7 +69,7 @@ spec fn is_within(told: Telling, group: [GuestId]) -> Bool {
 // This works on a copy of the books, so that the player can see the outcome before it happens.
 pub fn mingle(resort: Resort, groups: [List<GuestId>]) -> Outcome {
   proved require every group in groups {
-    every id in group { resort.is_here(id) }
+    every id in group { resort.is_staying_by_rule(id) }
   }
 
   claim have_mingled(groups, resort, result.evening)
@@ -110,12 +110,12 @@ spec fn have_shared(group: [GuestId], before: Resort, now: Resort) -> Bool {
 
 spec fn has_told_all(teller: GuestId, listener: GuestId, before: Resort, now: Resort) -> Bool {
   every ruling: RulingId {
-    if before.knows(teller, ruling) { now.knows(listener, ruling) }
+    if before.knows_by_rule(teller, ruling) { now.knows_by_rule(listener, ruling) }
   }
 }
 
 fn swap_stories(edit resort: Resort, group: [GuestId]) -> Chat {
-  proved require every id in group { resort.is_here(id) }
+  proved require every id in group { resort.is_staying_by_rule(id) }
   claim resort.only_gossiped_since(old resort)
   claim result.guests == group and have_shared(group, old resort, resort)
   claim every new in (old resort).tellings.size..resort.tellings.size {
@@ -140,7 +140,7 @@ fn swap_stories(edit resort: Resort, group: [GuestId]) -> Chat {
 }
 
 fn tell_all(edit resort: Resort, teller: GuestId, listener: GuestId) {
-  proved require resort.is_here(teller) and resort.is_here(listener)
+  proved require resort.is_staying_by_rule(teller) and resort.is_staying_by_rule(listener)
   claim resort.only_gossiped_since(old resort)
   claim has_told_all(teller, listener, old resort, resort)
   claim every new in (old resort).tellings.size..resort.tellings.size {
@@ -149,7 +149,7 @@ fn tell_all(edit resort: Resort, teller: GuestId, listener: GuestId) {
 
   for ruling in 0..resort.ledger.rulings.size {
     invariant every done in 0..ruling {
-      if (old resort).knows(teller, done) { resort.knows(listener, done) }
+      if (old resort).knows_by_rule(teller, done) { resort.knows_by_rule(listener, done) }
     }
 
     _ = resort.tell(teller, listener, ruling)

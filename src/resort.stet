@@ -1,6 +1,10 @@
 // All that has happened at the resort, and the rules for what may happen next. Nothing here is
 // random, and nothing is ever erased, so guests and rulings are known by their positions. To take
 // back an offer, the game returns to an earlier copy, and its claims say what that can't undo.
+//
+// A `spec fn` states a rule for the claims, and never runs. Where code does the same job, the two
+// share a name, as `knows` and `knows_by_rule` do, and the code is proved to agree with the rule.
+// They're written separately on purpose, so that one slip can't change both.
 import ./cases { Case, Count, Remedy }
 import ./guests { Guest }
 import ./ledger { GuestId, Ledger, Ruling, RulingId }
@@ -113,7 +117,7 @@ pub fn Resort.cited(self, story: TellingId) -> Ruling {
 
 // The rule in NOTES.md: from the day of their complaint, a guest is here on as many days as they
 // have nights, unless a challenge that they won went unpaid.
-pub spec fn Resort.is_here(self, id: GuestId) -> Bool {
+pub spec fn Resort.is_staying_by_rule(self, id: GuestId) -> Bool {
   @stays.get(id) is some(stay)
     and 0 <= Int(@today) - Int(stay.arrived) < stay.guest.case.nights
     and every hearing in @hearings { hearing.guest != id or hearing.verdict is not :unpaid }
@@ -121,7 +125,7 @@ pub spec fn Resort.is_here(self, id: GuestId) -> Bool {
 
 // A guest complains on their first day, and checks out on the morning after their last night.
 pub fn Resort.is_staying(self, id: GuestId) -> Bool {
-  claim result == @is_here(id)
+  claim result == @is_staying_by_rule(id)
 
   stay = @stays[id]
   Int(@today) < Int(stay.arrived) + stay.guest.case.nights and not @has_walked_out(id)
@@ -177,20 +181,20 @@ pub fn Resort.settle(edit self, guest: Guest, remedy: Remedy) -> Bool {
 }
 
 // A guest knows of their own rulings, and of those that they've been told about.
-pub spec fn Resort.knows(self, id: GuestId, ruling: RulingId) -> Bool {
+pub spec fn Resort.knows_by_rule(self, id: GuestId, ruling: RulingId) -> Bool {
   (@ledger.rulings.get(ruling) is some(made) and made.guest == id)
     or any told in @tellings { told.listener == id and told.ruling == ruling }
 }
 
-fn Resort.is_known_to(self, id: GuestId, ruling: RulingId) -> Bool {
-  claim result == @knows(id, ruling)
+fn Resort.knows(self, id: GuestId, ruling: RulingId) -> Bool {
+  claim result == @knows_by_rule(id, ruling)
 
   @ruling(ruling).guest == id or @how_heard(id, ruling) is not none
 }
 
 // A ruling is forgotten once nobody who's staying knows it.
 fn Resort.is_remembered(self, ruling: RulingId) -> Bool {
-  claim result == any id: GuestId { @is_here(id) and @knows(id, ruling) }
+  claim result == any id: GuestId { @is_staying_by_rule(id) and @knows_by_rule(id, ruling) }
 
   @is_staying(@ruling(ruling).guest)
     or @tellings.any(told => told.ruling == ruling and @is_staying(told.listener))
@@ -202,7 +206,7 @@ pub fn Resort.remembered_rulings(self) -> List<Ruling> {
 
 // The dearest favor that a guest knows of, and among equals the earliest made.
 pub fn Resort.best_story(self, id: GuestId) -> Ruling? {
-  known = @ruling_ids().filter(ruling => @is_known_to(id, ruling)).map(ruling => @ruling(ruling))
+  known = @ruling_ids().filter(ruling => @knows(id, ruling)).map(ruling => @ruling(ruling))
   known.filter(ruling => ruling.remedy is not :apology).max_by(ruling => ruling.remedy.price)
 }
 
@@ -218,10 +222,10 @@ pub spec fn Resort.only_gossiped_since(self, before: Resort) -> Bool {
 // Passes on a story, if both guests are here, the teller knows it and the listener doesn't.
 pub fn Resort.tell(edit self, teller: GuestId, listener: GuestId, ruling: RulingId) -> Bool {
   claim result
-    == old (@is_here(teller)
-      and @is_here(listener)
-      and @knows(teller, ruling)
-      and not @knows(listener, ruling))
+    == old (@is_staying_by_rule(teller)
+      and @is_staying_by_rule(listener)
+      and @knows_by_rule(teller, ruling)
+      and not @knows_by_rule(listener, ruling))
   claim @only_gossiped_since(old self)
   claim @tellings.size == old @tellings.size + if result { 1 } else { 0 }
   claim if result {
@@ -253,7 +257,7 @@ pub fn Resort.route(self, id: TellingId) -> List<GuestId> {
 
 // The rule in SPEC.md: the listener's case is at least as strong on every count, and all that they
 // have received is less.
-spec fn Resort.was_wronged(self, told: Telling) -> Bool {
+spec fn Resort.would_win_by_rule(self, told: Telling) -> Bool {
   cited = @ledger.rulings[told.ruling]
   own = @stays[told.listener].guest.case
   Int(own.inconvenience) >= Int(cited.case.inconvenience)
@@ -266,7 +270,9 @@ spec fn Resort.was_wronged(self, told: Telling) -> Bool {
 
 // Nobody who's here knows that they were treated worse.
 pub spec fn Resort.is_at_peace(self) -> Bool {
-  every told in @tellings { not (@is_here(told.listener) and @was_wronged(told)) }
+  every told in @tellings {
+    not (@is_staying_by_rule(told.listener) and @would_win_by_rule(told))
+  }
 }
 
 // The rule in NOTES.md: a guest cites the dearest remedy, and among equals the first they heard of.
@@ -280,26 +286,28 @@ spec fn Resort.is_cited_before(self, story: TellingId, other: TellingId) -> Bool
 // Of the stories that would win for a guest who's here, this is the one that they'll cite.
 pub spec fn Resort.is_due(self, story: TellingId) -> Bool {
   told = @tellings.get(story) else return false
-  @is_here(told.listener) and @was_wronged(told) and every at, other in @tellings {
-    if other.listener == told.listener and @was_wronged(other) { @is_cited_before(story, at) }
+  @is_staying_by_rule(told.listener) and @would_win_by_rule(told) and every at, other in @tellings {
+    if other.listener == told.listener and @would_win_by_rule(other) { @is_cited_before(story, at) }
   }
 }
 
 // A challenge with this story would lose, or is the very one that its guest is due to win.
 pub spec fn Resort.is_bluff_or_due(self, story: TellingId) -> Bool {
-  @tellings.get(story) is some(told) and (not @was_wronged(told) or @is_due(story))
+  @tellings.get(story) is some(told) and (not @would_win_by_rule(told) or @is_due(story))
 }
 
 // Some ruling that the guest has heard of would win them this remedy.
 pub spec fn Resort.could_win(self, id: GuestId, remedy: Remedy) -> Bool {
   any told in @tellings {
-    told.listener == id and @ledger.rulings[told.ruling].remedy == remedy and @was_wronged(told)
+    told.listener == id
+      and @ledger.rulings[told.ruling].remedy == remedy
+      and @would_win_by_rule(told)
   }
 }
 
 // The listener would lose with this story, though they could win the remedy that it tells of.
 pub spec fn Resort.is_needless_bluff(self, told: Telling) -> Bool {
-  not @was_wronged(told) and @could_win(told.listener, @ledger.rulings[told.ruling].remedy)
+  not @would_win_by_rule(told) and @could_win(told.listener, @ledger.rulings[told.ruling].remedy)
 }
 
 // The listener got less than the story tells of, and either would win or has never lost.
@@ -313,7 +321,7 @@ spec fn Resort.may_come_back(self, told: Telling) -> Bool {
     hearing.guest == told.listener and hearing.verdict is :dismissed
   }
 
-  got_less and (@was_wronged(told) or not has_lost)
+  got_less and (@would_win_by_rule(told) or not has_lost)
 }
 
 fn Resort.is_envious(self, told: Telling) -> Bool {
@@ -324,7 +332,7 @@ fn Resort.is_envious(self, told: Telling) -> Bool {
 }
 
 fn Resort.would_win(self, told: Telling) -> Bool {
-  claim result == @was_wronged(told)
+  claim result == @would_win_by_rule(told)
 
   @guest(told.listener).case.is_at_least(@ruling(told.ruling).case) and @is_envious(told)
 }
@@ -347,11 +355,11 @@ pub fn Resort.coming_win(self, id: GuestId) -> TellingId? {
   var best: TellingId? = none
   for story, told in @tellings {
     invariant if best is some(found) {
-      found < story and @tellings[found].listener == id and @was_wronged(@tellings[found])
+      found < story and @tellings[found].listener == id and @would_win_by_rule(@tellings[found])
     }
 
     invariant every at in 0..story {
-      if @tellings[at].listener == id and @was_wronged(@tellings[at]) {
+      if @tellings[at].listener == id and @would_win_by_rule(@tellings[at]) {
         best is some(found) and @is_cited_before(found, at)
       }
     }
@@ -384,7 +392,7 @@ fn Resort.would_bluff(self, told: Telling) -> Bool {
 pub fn Resort.next_challenge(self) -> TellingId? {
   claim if result is none { @is_at_peace() }
   claim if result is some(story) {
-    story < @tellings.size and @is_here(@tellings[story].listener)
+    story < @tellings.size and @is_staying_by_rule(@tellings[story].listener)
   }
 
   // Whoever comes got less than they cite, and once they've lost they only come back to win.
@@ -399,7 +407,7 @@ pub fn Resort.next_challenge(self) -> TellingId? {
   // Nobody is heard ahead of a guest who's owed something dearer.
   claim if result is some(story) {
     every told in @tellings {
-      if @is_here(told.listener) and @was_wronged(told) {
+      if @is_staying_by_rule(told.listener) and @would_win_by_rule(told) {
         @ledger.rulings[told.ruling].remedy.price <= @cited(story).remedy.price
       }
     }
@@ -425,12 +433,13 @@ pub spec fn Resort.has_decided(self, before: Resort, hearing: Hearing) -> Bool {
   case = before.stays[told.listener].guest.case
   award = Ruling { guest: told.listener, case, remedy, day: before.today }
   is_fair = match hearing.verdict {
-    :upheld => before.was_wronged(told)
+    :upheld => before.would_win_by_rule(told)
       and @ledger.rulings == before.ledger.rulings + [award]
       and @ledger.funds == before.ledger.funds - remedy.price
-    :unpaid =>
-      before.was_wronged(told) and before.ledger.funds < remedy.price and @ledger == before.ledger
-    :dismissed => not before.was_wronged(told) and @ledger == before.ledger
+    :unpaid => before.would_win_by_rule(told)
+      and before.ledger.funds < remedy.price
+      and @ledger == before.ledger
+    :dismissed => not before.would_win_by_rule(told) and @ledger == before.ledger
   }
 
   is_fair
@@ -451,7 +460,7 @@ pub fn Resort.hear(edit self, story: TellingId, reply: Reply) -> Hearing {
   claim @has_decided(old self, result)
 
   // Nobody can collect twice on one story.
-  claim if result.verdict is :upheld { not @was_wronged(@tellings[story]) }
+  claim if result.verdict is :upheld { not @would_win_by_rule(@tellings[story]) }
 
   told = @tellings[story]
   guest = told.listener
