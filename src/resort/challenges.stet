@@ -70,27 +70,7 @@ pub fn Resort.coming_win(self, id: GuestId) -> TellingId? {
   }
 
   if not @is_staying(id) { return none }
-  var best: TellingId? = none
-  for story, told in @tellings {
-    invariant if best is some(found) {
-      found < story and @tellings[found].listener == id and @would_win_by_rule(@tellings[found])
-    }
-
-    invariant every at in 0..story {
-      if @tellings[at].listener == id and @would_win_by_rule(@tellings[at]) {
-        best is some(found) and @is_cited_before(found, at)
-      }
-    }
-
-    if told.listener != id or not @would_win(told) { continue }
-    if best is some(other) and not @cited(story).remedy.is_more_than(@cited(other).remedy) {
-      continue
-    }
-
-    best = story
-  }
-
-  best
+  @dearest_story(told => told.listener == id and @would_win(told))
 }
 
 // The story that next brings a guest back to the desk. The dearest remedy goes first, so that a
@@ -119,9 +99,19 @@ pub fn Resort.next_challenge(self) -> TellingId? {
     }
   }
 
+  @dearest_story(told => @is_staying(told.listener) and (@would_win(told) or @would_bluff(told)))
+}
+
+// Of the stories that qualify, the one with the dearest remedy, and among equals the first told.
+inline fn Resort.dearest_story(self, qualifies: pure fn(Telling) -> Bool) -> TellingId? {
   var best: TellingId? = none
   for story, told in @tellings {
-    if not @is_staying(told.listener) or not (@would_win(told) or @would_bluff(told)) { continue }
+    invariant if best is some(found) { found < story and qualifies(@tellings[found]) }
+    invariant every at in 0..story {
+      if qualifies(@tellings[at]) { best is some(found) and @is_cited_before(found, at) }
+    }
+
+    if not qualifies(told) { continue }
     if best is some(other) and not @cited(story).remedy.is_more_than(@cited(other).remedy) {
       continue
     }
