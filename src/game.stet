@@ -41,7 +41,8 @@ pub type Game {
 }
   claim @resort.ledger.budget == budget
   claim if @scene is :pool(afternoon) { afternoon.has_everyone(@resort) }
-  // No more than two guests sail in a day, or seven in a week.
+  // No more than two guests sail in a day, or seven in a week. The claims spell out 2 and 7 on
+  // purpose: with `boat_seats` and `boat_tickets`, a slip in either would still be proved.
   claim @tickets_used <= 7
   claim if @scene is :pool(afternoon) {
     afternoon.aboard.size <= 2 and @tickets_used + afternoon.aboard.size <= 7
@@ -220,7 +221,8 @@ pub fn Game.toggle_boat(edit self, id: GuestId) -> Refusal? {
     identical(self, old self)
   }
 
-  // Anyone may get off, and may board while there's a seat and a ticket.
+  // Anyone may get off, and may board while there's a seat and a ticket. As in the claims on Game,
+  // the numbers are spelled out on purpose.
   claim if old @scene is :pool(before) {
     (result is none)
       == (before.aboard.has(id)

@@ -9,11 +9,14 @@ const group_size = 3
 // `groups`, so that taking them off again leaves no trace.
 pub data Afternoon { groups: List<List<GuestId>>, aboard: List<GuestId> = [] }
 
-// `best_story` is the most generous ruling that was news to anyone in the group.
-pub data Chat { guests: List<GuestId>, best_story: Telling? }
+// Who will really talk: what's left of each group ashore, and the boat's passengers, if any.
+pub data Parties { ashore: List<List<GuestId>>, boat: List<GuestId> = [] }
 
-// What an afternoon comes to: a chat for each group, and the books once the stories have passed.
-pub data Outcome { chats: List<Chat>, evening: Resort }
+// `best_news` is the most generous ruling that was news to anyone in the party.
+pub data Chat { guests: List<GuestId>, best_news: Telling? }
+
+// What an afternoon comes to: a chat for each party, and the books once the stories have passed.
+pub data Outcome { ashore: List<Chat>, boat: Chat, evening: Resort }
 
 // Everyone who's staying is at the pool, and nobody else is.
 pub spec fn Afternoon.has_everyone(self, resort: Resort) -> Bool {
@@ -36,55 +39,64 @@ pub fn Afternoon.guests(self) -> List<GuestId> { @groups.flat_map(group => group
 // Those who are aboard, in the order listed.
 pub fn Afternoon.passengers(self) -> List<GuestId> { @guests().filter(id => @aboard.has(id)) }
 
-// Who will really talk: what's left of each group ashore, and last the boat, even if it's empty.
-pub fn Afternoon.parties(self) -> List<List<GuestId>> {
-  claim result.size == @groups.size + 1
+pub fn Afternoon.parties(self) -> Parties {
+  claim result.ashore.size == @groups.size
   claim every at, group in @groups {
     every id: GuestId {
-      result[at].has(id) == (group.has(id) and not @aboard.has(id))
+      result.ashore[at].has(id) == (group.has(id) and not @aboard.has(id))
     }
   }
 
   claim every id: GuestId {
-    result[@groups.size].has(id) == (@aboard.has(id) and any group in @groups { group.has(id) })
+    result.boat.has(id) == (@aboard.has(id) and any group in @groups { group.has(id) })
   }
 
-  @groups.map(group => group.filter(id => not @aboard.has(id))) + [@passengers()]
+  Parties {
+    ashore: @groups.map(group => group.filter(id => not @aboard.has(id))),
+    boat: @passengers(),
+  }
 }
 
-// Each guest now knows all that anyone in their group knew before, and no story passed between
+// Each guest now knows all that anyone in their party knew before, and no story passed between
 // guests who weren't together.
-pub spec fn have_mingled(groups: [List<GuestId>], before: Resort, now: Resort) -> Bool {
+pub spec fn have_mingled(parties: Parties, before: Resort, now: Resort) -> Bool {
   now.only_gossiped_since(before)
-    and (every group in groups { have_shared(group, before, now) })
+    and (every party in parties.ashore { have_shared(party, before, now) })
+    and have_shared(parties.boat, before, now)
     and every at in before.tellings.size..now.tellings.size {
-      any group in groups { is_within(now.tellings[at], group) }
+      is_within(now.tellings[at], parties.boat)
+        or any party in parties.ashore { is_within(now.tellings[at], party) }
     }
 }
 
-spec fn is_within(told: Telling, group: [GuestId]) -> Bool {
-  group.has(told.teller) and group.has(told.listener)
+spec fn is_within(told: Telling, party: [GuestId]) -> Bool {
+  party.has(told.teller) and party.has(told.listener)
 }
 
 // This works on a copy of the books, so that the player can see the outcome before it happens.
-pub fn mingle(resort: Resort, groups: [List<GuestId>]) -> Outcome {
-  proved require every group in groups {
-    every id in group { resort.is_staying_by_rule(id) }
+pub fn mingle(resort: Resort, parties: Parties) -> Outcome {
+  proved require every party in parties.ashore {
+    every id in party { resort.is_staying_by_rule(id) }
   }
 
-  claim have_mingled(groups, resort, result.evening)
-  claim result.chats.size == groups.size
-  claim every at, chat in result.chats { chat.guests == groups[at] }
+  proved require every id in parties.boat { resort.is_staying_by_rule(id) }
+  claim have_mingled(parties, resort, result.evening)
+  claim result.ashore.size == parties.ashore.size
+  claim every at, chat in result.ashore { chat.guests == parties.ashore[at] }
+  claim result.boat.guests == parties.boat
 
-  var evening = resort, chats = List<Chat>()
-  for at, group in groups {
-    invariant chats.size == at and every done, chat in chats { chat.guests == groups[done] }
-    invariant every done in groups[..at] { have_shared(done, resort, evening) }
+  var evening = resort, ashore = List<Chat>()
+  for at, party in parties.ashore {
+    invariant ashore.size == at
+      and every done, chat in ashore { chat.guests == parties.ashore[done] }
+    invariant every done in parties.ashore[..at] { have_shared(done, resort, evening) }
 
-    chats.push(swap_stories(edit evening, group))
+    ashore.push(swap_stories(edit evening, party))
   }
 
-  Outcome { chats, evening }
+  // The boat talks last. The order decides whose challenge is heard first, so seeds depend on it.
+  boat = swap_stories(edit evening, parties.boat)
+  Outcome { ashore, boat, evening }
 }
 
 // Dealing the guests out like cards leaves nobody alone.
@@ -102,9 +114,9 @@ fn deal(bathers: [GuestId]) -> List<List<GuestId>> {
   groups
 }
 
-spec fn have_shared(group: [GuestId], before: Resort, now: Resort) -> Bool {
-  every teller in group {
-    every listener in group { has_told_all(teller, listener, before, now) }
+spec fn have_shared(party: [GuestId], before: Resort, now: Resort) -> Bool {
+  every teller in party {
+    every listener in party { has_told_all(teller, listener, before, now) }
   }
 }
 
@@ -114,21 +126,21 @@ spec fn has_told_all(teller: GuestId, listener: GuestId, before: Resort, now: Re
   }
 }
 
-fn swap_stories(edit resort: Resort, group: [GuestId]) -> Chat {
-  proved require every id in group { resort.is_staying_by_rule(id) }
+fn swap_stories(edit resort: Resort, party: [GuestId]) -> Chat {
+  proved require every id in party { resort.is_staying_by_rule(id) }
   claim resort.only_gossiped_since(old resort)
-  claim result.guests == group and have_shared(group, old resort, resort)
+  claim result.guests == party and have_shared(party, old resort, resort)
   claim every new in (old resort).tellings.size..resort.tellings.size {
-    is_within(resort.tellings[new], group)
+    is_within(resort.tellings[new], party)
   }
 
   first_new = resort.tellings.size
-  for at, teller in group {
-    invariant every done in group[..at] {
-      every other in group { has_told_all(done, other, old resort, resort) }
+  for at, teller in party {
+    invariant every done in party[..at] {
+      every other in party { has_told_all(done, other, old resort, resort) }
     }
 
-    for listener in group {
+    for listener in party {
       invariant resort.only_gossiped_since(old resort)
 
       tell_all(edit resort, teller, listener)
@@ -136,7 +148,7 @@ fn swap_stories(edit resort: Resort, group: [GuestId]) -> Chat {
   }
 
   news = resort.tellings[first_new..]
-  Chat { guests: group, best_story: news.max_by(told => resort.ruling(told.ruling).remedy.price) }
+  Chat { guests: party, best_news: news.max_by(told => resort.ruling(told.ruling).remedy.price) }
 }
 
 fn tell_all(edit resort: Resort, teller: GuestId, listener: GuestId) {

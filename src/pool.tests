@@ -7,15 +7,16 @@ fn knows(resort: Resort, id: GuestId, ruling: Size) -> Bool {
     or resort.tellings.any(told => told.listener == id and told.ruling == ruling)
 }
 
-test "a group's best story is its most generous one" {
+test "a group's best news is its most generous one" {
   var resort = Resort.new(500)
   for remedy in [Remedy.breakfast, :upgrade, :apology] {
     expect resort.settle(visitor("Ann"), remedy)
   }
 
-  outcome = mingle(resort, [[0, 1, 2]])
-  expect outcome.chats.map(chat => chat.best_story?.ruling) == [1]
-  expect mingle(outcome.evening, [[0, 1, 2]]).chats.all(chat => chat.best_story is none)
+  parties = Parties { ashore: [[0, 1, 2]] }
+  outcome = mingle(resort, parties)
+  expect outcome.ashore.map(chat => chat.best_news?.ruling) == [1]
+  expect mingle(outcome.evening, parties).ashore.all(chat => chat.best_news is none)
 }
 
 test "guests learn what their group knew, and nothing else" (arrivals: [Guest; 10], seed: u32) {
@@ -23,8 +24,9 @@ test "guests learn what their group knew, and nothing else" (arrivals: [Guest; 1
   for pair in arrivals.chunks(2) {
     for guest in pair { expect resort.settle(guest, :apology) }
     before = resort
-    Outcome { chats, evening } = mingle(resort, gather(resort, edit rng).groups)
-    resort = evening
+    outcome = mingle(resort, gather(resort, edit rng).parties())
+    chats = outcome.ashore
+    resort = outcome.evening
     expect chats.all(chat => 2 <= chat.guests.size <= 3)
     for id in resort.guest_ids() {
       expect chats.count(chat => chat.guests.has(id)) == if resort.is_staying(id) { 1 } else { 0 }
@@ -47,6 +49,8 @@ test "however many guests there are, each is in one group of two or three" {
 
 test "passengers are in the order listed, whoever boarded first, and nobody is regrouped" {
   groups: List<List<GuestId>> = [[4, 0, 2], [3, 1]]
-  expect Afternoon { groups, aboard: [1, 2] }.parties() == [[4, 0], [3], [2, 1]]
-  expect Afternoon { groups, aboard: [1, 3] }.parties() == [[4, 0, 2], [], [3, 1]]
+  expect Afternoon { groups, aboard: [1, 2] }.parties()
+    == Parties { ashore: [[4, 0], [3]], boat: [2, 1] }
+  expect Afternoon { groups, aboard: [1, 3] }.parties()
+    == Parties { ashore: [[4, 0, 2], []], boat: [3, 1] }
 }

@@ -22,16 +22,16 @@ pub type Selection { place: Size = 0, refusal: Refusal? = none }
 pub fn Selection.new() -> Selection { Selection {} }
 
 pub fn show(edit game: Game, afternoon: Afternoon, edit selection: Selection) {
-  Outcome { chats, evening } = game.forecast()
+  forecast = game.forecast()
   guests = afternoon.guests()
   selected = guests[selection.place]
   ui.row(height: :fill, () => {
     ui.with_size((_, rows) => {
       ui.panel("Meanwhile, at the pool", height: :fill, padding: (1, 0), () => {
-        if rows >= full_rows { water(chats[..afternoon.groups.size]) }
-        show_groups(evening, afternoon, chats, selected)
+        if rows >= full_rows { water(forecast.ashore) }
+        show_groups(afternoon, forecast, selected)
         ui.row(gap: 1, () => {
-          ui.column(width: :fill, () => show_total(evening))
+          ui.column(width: :fill, () => show_total(forecast.evening))
           ui.label("Boat tickets: {game.tickets_left()}")
         })
       })
@@ -72,22 +72,24 @@ fn water(chats: [Chat]) {
     for at, chat in chats {
       column = frame.columns * (2 * at + 1) / (2 * chats.size) - chat.guests.size
       for head in 0..chat.guests.size { frame.put(column + 2 * head, 1, "o", strong) }
-      if chat.best_story is not none { frame.put(column + 1, 0, "?!", speech) }
+      if chat.best_news is not none { frame.put(column + 1, 0, "?!", speech) }
     }
   })
 }
 
-fn show_groups(evening: Resort, afternoon: Afternoon, chats: [Chat], selected: GuestId) {
+fn show_groups(afternoon: Afternoon, forecast: Outcome, selected: GuestId) {
+  Outcome { ashore, boat, evening } = forecast
   list = "groups {evening.today}"
-  boat = afternoon.groups.size
-  ui.scroll_list(list, if afternoon.aboard.is_empty() { boat } else { boat + 1 }, at => {
-    if at == boat {
-      show_chat(evening, "Boat", chats[at].guests.map(id => evening.guest(id).name), chats[at])
-    } else {
+
+  // The boat is listed below the groups ashore, while anyone is aboard.
+  ui.scroll_list(list, ashore.size + if boat.guests.is_empty() { 0 } else { 1 }, at => {
+    if ashore.get(at) is some(chat) {
       names = afternoon.groups[at].map(
         id => listed_name(evening.guest(id).name, id == selected, afternoon.aboard.has(id))
       )
-      show_chat(evening, spots[at % spots.size], names, chats[at])
+      show_chat(evening, spots[at % spots.size], names, chat)
+    } else {
+      show_chat(evening, "Boat", boat.guests.map(id => evening.guest(id).name), boat)
     }
   })
 
@@ -110,7 +112,7 @@ fn show_chat(resort: Resort, spot: Str, names: [Text], chat: Chat) {
     ui.label(spot, style: strong, width: :fixed(13))
     ui.column(width: :fill, () => {
       ui.text(names.join(", "))
-      if chat.best_story is some(told) {
+      if chat.best_news is some(told) {
         ui.text("“{gossip(resort, told)}”", style: speech)
       } else if chat.guests.size < 2 {
         ui.text("Nobody to talk to.", style: faint)

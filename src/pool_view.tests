@@ -11,7 +11,7 @@ const monday = "51111"
 
 fn expected_gossip(resort: Resort, chat: Chat) -> Text {
   if chat.guests.size < 2 { return "Nobody to talk to." }
-  told = chat.best_story else return "Nothing new. They discuss the weather."
+  told = chat.best_news else return "Nothing new. They discuss the weather."
   ruling = resort.ledger.rulings[told.ruling]
   name = resort.stays[ruling.guest].guest.name
   match ruling.remedy {
@@ -29,7 +29,7 @@ test "the pool shows each group, talking about a ruling that was made" {
   // A crowded pool scrolls at 24 rows.
   for turn in play_weeks(4, rows: 60) + play_weeks(4, rows: 60, keys: boating_keys) {
     :pool(afternoon) = turn.game.scene else continue
-    (resort, chats) = (turn.game.resort, turn.game.forecast().chats)
+    (resort, forecast) = (turn.game.resort, turn.game.forecast())
     listed = afternoon.groups.flat_map(group => group)
     for at, group in afternoon.groups {
       names = group.map(id => {
@@ -38,11 +38,11 @@ test "the pool shows each group, talking about a ruling that was made" {
         if afternoon.aboard.has(id) { "{name} (boat)" } else { name }
       })
 
-      expect turn.body.contains("{names.join(", ")} {expected_gossip(resort, chats[at])}")
+      expect turn.body.contains("{names.join(", ")} {expected_gossip(resort, forecast.ashore[at])}")
     }
 
     afloat = listed.filter(id => afternoon.aboard.has(id)).map(id => resort.stays[id].guest.name)
-    boat = words_of("Boat {afloat.join(", ")} {expected_gossip(resort, chats[chats.size - 1])}")
+    boat = words_of("Boat {afloat.join(", ")} {expected_gossip(resort, forecast.boat)}")
     expect turn.body.contains(boat) == not afloat.is_empty()
     if turn.key == left { moves -= 1 }
     if turn.key == right { moves += 1 }
