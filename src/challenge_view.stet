@@ -3,9 +3,9 @@ import extra/term_ui as ui
 import extra/tui { Style }
 import ./cases { Case, Count, Remedy }
 import ./game { Game }
-import ./resort { Hearing, Resort, TellingId }
+import ./resort { Hearing, Reply, Resort, TellingId, Verdict }
 import ./reviews
-import ./widgets { bad, good, meter, run, speech, star_run, strong }
+import ./widgets { bad, case_row, good, meter, run, speech, star_run, strong }
 
 pub fn show_challenge(edit game: Game, story: TellingId) {
   cited = game.resort.cited(story)
@@ -26,7 +26,7 @@ pub fn show_verdict(edit game: Game, hearing: Hearing) {
   ui.panel("The manager rules", padding: (1, 0), () => {
     style = if hearing.verdict is :dismissed { good } else { bad }
     ui.text(decision(game.resort, hearing), style: Style { ..style, bold: true })
-    ui.text(aftermath(game.resort, hearing))
+    ui.text(aftermath(hearing.verdict, hearing.reply, reviews.was_mishandled(game.resort, hearing)))
     review_row(game.resort, hearing)
   })
 
@@ -78,7 +78,7 @@ fn show_cases(resort: Resort, story: TellingId, had: Remedy) {
 }
 
 fn comparison_row(title: Str, own: Str, cited: Str, style: Style = Style {}) {
-  ui.label(title.pad_end(16) + own.pad_end(21) + cited, style: style)
+  case_row(title, own.pad_end(21) + cited, style)
 }
 
 fn review_row(resort: Resort, hearing: Hearing) {
@@ -110,16 +110,13 @@ fn weak_counts(own: Case, cited: Case) -> Text {
   weak.map(count => count.title.lower_ascii()).join(" and ")
 }
 
-fn aftermath(resort: Resort, hearing: Hearing) -> Text {
-  match (hearing.verdict, reviews.was_mishandled(resort, hearing)) {
-    (:upheld, false) => "They shouldn't have had to ask, and they take off a star."
-    (:upheld, true) => "Your excuse wasn't true. That's a star off, and another for having to ask."
-    (:unpaid, _) => "They check out at once, with the robe."
-    (:dismissed, false) if hearing.reply is :concede =>
-      "They're owed it, but cited the wrong ruling. No payout, and no star off."
-    (:dismissed, false) => "They can't argue with that. It was worth a try."
-    (:dismissed, true) if hearing.reply is :concede =>
-      "You have to take back your promise, and they take off a star."
-    (:dismissed, true) => "That isn't the excuse you gave, and they take off a star."
-  }
+// No two rows overlap, so their order doesn't matter.
+table aftermath(verdict: Verdict, reply: Reply, was_mishandled: Bool) -> Str {
+  :upheld    | _               | false => "They shouldn't have had to ask, and they take off a star."
+  :upheld    | _               | true  => "Your excuse wasn't true. That's a star off, and another for having to ask."
+  :unpaid    | _               | _     => "They check out at once, with the robe."
+  :dismissed | :concede        | false => "They're owed it, but cited the wrong ruling. No payout, and no star off."
+  :dismissed | :concede        | true  => "You have to take back your promise, and they take off a star."
+  :dismissed | :distinguish(_) | false => "They can't argue with that. It was worth a try."
+  :dismissed | :distinguish(_) | true  => "That isn't the excuse you gave, and they take off a star."
 }

@@ -1,13 +1,13 @@
 // A new complaint, and the remedies on offer.
 import extra/term_ui as ui
 import extra/tui { Run }
-import ./cases { Case, Count, Remedy }
+import ./cases { Case, Remedy }
 import ./game { Game, complaints_per_day }
 import ./guests { Guest }
 import ./policy
 import ./resort { Resort }
 import ./reviews
-import ./widgets { bad, faint, gold, meter, run, speech, star_run, strong }
+import ./widgets { bad, case_rows, faint, gold, run, speech, star_run, strong }
 
 pub fn show(edit game: Game, guest: Guest, edit notice: Text?) {
   title = "Front desk: complaint {game.settled_today() + 1} of {complaints_per_day}"
@@ -17,9 +17,7 @@ pub fn show(edit game: Game, guest: Guest, edit notice: Text?) {
       ui.text("“{guest.complaint}”", style: speech)
     })
 
-    ui.column(
-      () => for count in Count.all { ui.label(count.title.pad_end(16) + meter(guest.case, count)) }
-    )
+    ui.column(() => case_rows(guest.case))
   })
 
   ui.panel("Precedent", padding: (1, 0), () => show_advice(game.resort, guest.case))
@@ -76,12 +74,11 @@ fn risk(resort: Resort, case: Case, remedy: Remedy) -> Run {
 
 fn show_advice(resort: Resort, case: Case) {
   rulings = resort.ledger.rulings
-  ui.text(match policy.gap(rulings, case) {
-    _ if rulings.is_empty() => "You've made no rulings yet."
-    ..=-1 => "Your rulings contradict each other here."
-    0 => "Your rulings leave just one consistent answer."
-    else => "Your rulings leave a gap here."
-  })
+  if rulings.is_empty() {
+    ui.text("You've made no rulings yet.")
+  } else {
+    ui.text(describe_gap(policy.gap(rulings, case)))
+  }
 
   remembered = resort.remembered_rulings()
   if policy.best_precedent(remembered, case) is some(ruling) and ruling.remedy is not :apology {
@@ -96,6 +93,12 @@ fn show_advice(resort: Resort, case: Case) {
     name = resort.guest(ruling.guest).name
     ui.text("Nobody here remembers that {name} got {ruling.remedy.phrase}.")
   }
+}
+
+table describe_gap(gap: Int) -> Str {
+  ..=-1 => "Your rulings contradict each other here."
+  0     => "Your rulings leave just one consistent answer."
+  1..   => "Your rulings leave a gap here."
 }
 
 fn last_ruling(resort: Resort) {

@@ -1,12 +1,11 @@
 // Who is with whom this afternoon, what's about to get out, and who will win by it.
 import extra/term_ui as ui
 import extra/tui { Style }
-import ./cases { Count }
 import ./game { Game, Refusal }
 import ./ledger { GuestId }
 import ./pool { Afternoon, Chat, Outcome }
 import ./resort { Resort, Telling }
-import ./widgets { bad, faint, meter, run, speech, strong }
+import ./widgets { bad, case_rows, faint, run, speech, strong }
 
 const spots: List<Text> = [
   "Hot tub", "Swim-up bar", "Loungers", "Deep end", "Towel line", "Cabana", "Shallow end",
@@ -146,12 +145,7 @@ fn show_card(resort: Resort, id: GuestId, refusal: Refusal?) {
   guest = resort.guest(id)
   ui.panel(guest.name, padding: (1, 0), () => {
     ui.row(() => {
-      ui.column(
-        width: :fill,
-        () => for count in Count.all {
-          ui.label(count.title.pad_end(16) + meter(guest.case, count))
-        },
-      )
+      ui.column(width: :fill, () => case_rows(guest.case))
       ui.column(width: :fill, () => {
         ui.label("Was given  {resort.received(id).title}")
         ui.label("Last day   {resort.last_day(id).title}")
