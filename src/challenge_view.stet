@@ -2,41 +2,32 @@
 import extra/term_ui as ui
 import extra/tui { Style }
 import ./cases { Case, Count, Remedy }
-import ./game { Game }
+import ./keys
 import ./resort { Hearing, Reply, Resort, TellingId, Verdict }
 import ./reviews
 import ./widgets { bad, case_row, good, meter, run, speech, star_run, strong }
 
-pub fn show_challenge(edit game: Game, story: TellingId) {
-  cited = game.resort.cited(story)
-  show_cases(game.resort, story, game.resort.received(game.resort.tellings[story].listener))
+pub fn show_challenge(resort: Resort, story: TellingId) {
+  cited = resort.cited(story)
+  show_cases(resort, story, resort.received(resort.tellings[story].listener))
   ui.panel("Your reply (the manager is listening)", padding: (1, 0), () => {
-    reply_row('g', "You're quite right. Have {cited.remedy.phrase}.", "  ${cited.remedy.price}")
-    for count in Count.all { reply_row(key_for(count), excuse(count)) }
+    reply_row(
+      keys.for_giving_in,
+      "You're quite right. Have {cited.remedy.phrase}.",
+      "  ${cited.remedy.price}",
+    )
+    for count in Count.all { reply_row(keys.for_excuse(count), excuse(count)) }
   })
-
-  if ui.is_pressed(:char('g')) { game.reply(:concede) }
-  for count in Count.all {
-    if ui.is_pressed(:char(key_for(count))) { game.reply(:distinguish(count)) }
-  }
 }
 
-pub fn show_verdict(edit game: Game, hearing: Hearing) {
-  show_cases(game.resort, hearing.story, hearing.had)
+pub fn show_verdict(resort: Resort, hearing: Hearing) {
+  show_cases(resort, hearing.story, hearing.had)
   ui.panel("The manager rules", padding: (1, 0), () => {
     style = if hearing.verdict is :dismissed { good } else { bad }
-    ui.text(decision(game.resort, hearing), style: Style { ..style, bold: true })
-    ui.text(aftermath(hearing.verdict, hearing.reply, reviews.was_mishandled(game.resort, hearing)))
-    review_row(game.resort, hearing)
+    ui.text(decision(resort, hearing), style: Style { ..style, bold: true })
+    ui.text(aftermath(hearing.verdict, hearing.reply, reviews.was_mishandled(resort, hearing)))
+    review_row(resort, hearing)
   })
-
-  if ui.is_pressed(:enter, help: "next") { game.move_on() }
-}
-
-table key_for(count: Count) -> Char {
-  :inconvenience => 'i'
-  :stay          => 's'
-  :loyalty       => 'l'
 }
 
 table excuse(count: Count) -> Str {

@@ -1,15 +1,17 @@
 // A new complaint, and the remedies on offer.
 import extra/term_ui as ui
 import extra/tui { Run }
+import ./app { Notice }
 import ./cases { Case, Remedy }
 import ./game { Game, complaints_per_day }
 import ./guests { Guest }
+import ./keys
 import ./policy
 import ./resort { Resort }
 import ./reviews
 import ./widgets { bad, case_rows, faint, gold, run, speech, star_run, strong }
 
-pub fn show(edit game: Game, guest: Guest, edit notice: Text?) {
+pub fn show(game: Game, guest: Guest, notice: Notice?) {
   title = "Front desk: complaint {game.settled_today() + 1} of {complaints_per_day}"
   ui.panel(title, gap: 1, padding: (1, 0), () => {
     ui.column(() => {
@@ -26,26 +28,11 @@ pub fn show(edit game: Game, guest: Guest, edit notice: Text?) {
     padding: (1, 0),
     () => for remedy in Remedy.all { offer_row(game.resort, guest, remedy) },
   )
-  if notice is some(words) { ui.text("  {words}") } else { last_ruling(game.resort) }
-
-  for remedy in Remedy.all {
-    if ui.is_pressed(:char(key_for(remedy))) and game.resort.ledger.can_afford(remedy) {
-      game.offer(remedy)
-      notice = none
-    }
-  }
-}
-
-table key_for(remedy: Remedy) -> Char {
-  :apology    => '1'
-  :breakfast  => '2'
-  :dinner     => '3'
-  :upgrade    => '4'
-  :free_night => '5'
+  if notice is some(last) { ui.text("  {describe_notice(last)}") } else { last_ruling(game.resort) }
 }
 
 fn offer_row(resort: Resort, guest: Guest, remedy: Remedy) {
-  key = "[{key_for(remedy)}] "
+  key = "[{keys.for_offer(remedy)}] "
   listing = remedy.title.pad_end(11) + "${remedy.price}".pad_start(4) + "  "
   if not resort.ledger.can_afford(remedy) {
     return ui.label("{key}{listing}over budget", style: faint)
@@ -99,6 +86,13 @@ table describe_gap(gap: Int) -> Str {
   ..=-1 => "Your rulings contradict each other here."
   0     => "Your rulings leave just one consistent answer."
   1..   => "Your rulings leave a gap here."
+}
+
+fn describe_notice(notice: Notice) -> Text {
+  match notice {
+    :taken_back(offer) => "You snatch back {offer.remedy.phrase} from {offer.guest.name}."
+    :nothing_to_take_back => "Nothing to take back."
+  }
 }
 
 fn last_ruling(resort: Resort) {

@@ -1,9 +1,10 @@
 // The one way that tests press keys and see the screen, with no terminal.
 import random
 import extra/term_ui as ui
+import ./app { App }
 import ./game { Game }
 import ./screens { words_of }
-import ./view { App }
+import ./view
 
 // Keys are typed as a terminal sends them, so Enter is "\r".
 pub const left = "\x1b[D"

@@ -6,8 +6,9 @@ import io
 import screen_io { ScreenIo }
 import terminal
 import extra/term_ui as ui
+import ./app { App }
 import ./memo
-import ./view { App }
+import ./view
 
 // Head office's verdict is only reached through these two, which keep it for a week that's over.
 claim never uses memo.fate except [memo.lines, memo.printout]

@@ -1,6 +1,7 @@
 // Who is with whom this afternoon, what's about to get out, and who will win by it.
 import extra/term_ui as ui
 import extra/tui { Style }
+import ./app { Selection }
 import ./game { Game, Refusal }
 import ./ledger { GuestId }
 import ./pool { Afternoon, Chat, Outcome }
@@ -15,15 +16,9 @@ const spots: List<Text> = [
 // What a terminal of 24 rows leaves for the scene. With less, the list needs the water's room.
 const full_rows = 22
 
-// `place` is the selected guest's position in the list, and `refusal` is why they couldn't board.
-pub type Selection { place: Size = 0, refusal: Refusal? = none }
-
-pub fn Selection.new() -> Selection { Selection {} }
-
-pub fn show(edit game: Game, afternoon: Afternoon, edit selection: Selection) {
+pub fn show(game: Game, afternoon: Afternoon, selection: Selection) {
   forecast = game.forecast()
-  guests = afternoon.guests()
-  selected = guests[selection.place]
+  selected = selection.guest(afternoon)
   ui.row(height: :fill, () => {
     ui.with_size((_, rows) => {
       ui.panel("Meanwhile, at the pool", height: :fill, padding: (1, 0), () => {
@@ -41,27 +36,6 @@ pub fn show(edit game: Game, afternoon: Afternoon, edit selection: Selection) {
     // The other scenes leave this column for their scroll bar.
     ui.label("", width: :fixed(1))
   })
-
-  if ui.is_pressed(:left) {
-    selection = Selection { place: (selection.place - 1).floor_mod(guests.size) }
-  }
-
-  if ui.is_pressed(:right) {
-    selection = Selection { place: (selection.place + 1) % guests.size }
-  }
-
-  // allow(slow-guard): it only runs when the key is pressed.
-  if ui.is_pressed(:char('b'), help: "boat") { selection.refusal = game.toggle_boat(selected) }
-
-  if ui.is_pressed(:enter, help: "go on") {
-    game.move_on()
-    selection = Selection.new()
-  }
-}
-
-// `ui.key_help` would spell out "left" and "right", and then wouldn't fit in 80 columns.
-pub fn arrow_help() {
-  ui.styled_text([run("← →"), run(" select", faint)], wraps: false)
 }
 
 // Each group bobs in the water, a head for each guest.
