@@ -108,15 +108,22 @@ fn arrows_work(app: App) -> Bool {
 
 // ## Dialogs
 
+// A dialog shuts out the shortcuts behind it, so this one takes Ctrl-C again. A claim in main.stet
+// refuses any dialog that's opened another way.
+pub fn dialog(edit app: App, name: Str, title: Str, contents: fn(edit App)) {
+  ui.dialog(name, title, () => {
+    quit_on_ctrl_c(edit app)
+    contents(edit app)
+    ui.key_help()
+  })
+}
+
 // The q key is next to 1 and 2, and a slip shouldn't end the week.
 pub fn confirm_resignation(edit app: App) {
-  ui.dialog("resign", "Hand in your name tag?", () => {
-    quit_on_ctrl_c(edit app)  // A dialog shuts out the shortcuts behind it.
+  dialog(edit app, "resign", "Hand in your name tag?", (edit asked) => {
     if ui.is_pressed(:char('y'), help: "resign and print the policy") { ui.quit() }
     if ui.is_pressed(:char('n'), help: "stay") or ui.is_pressed(:escape) {
-      app.is_resigning = false
+      asked.is_resigning = false
     }
-
-    ui.key_help()
   })
 }

@@ -7,11 +7,15 @@ import screen_io { ScreenIo }
 import terminal
 import extra/term_ui as ui
 import ./app { App }
+import ./keys
 import ./memo
 import ./view
 
 // Head office's verdict is only reached through these two, which keep it for a week that's over.
 claim never uses memo.fate except [memo.lines, memo.printout]
+
+// Open a dialog with `keys.dialog`. In any other, Ctrl-C would end the game and print nothing.
+claim never uses ui.dialog except [keys.dialog]
 
 // A guest services game in which every favor becomes a precedent.
 data Options {
