@@ -28,16 +28,12 @@ pub fn handle(edit app: App) {
     return
   }
 
-  match app.page {
-    :scene => {
-      scene_keys(edit app)
-      if ui.is_pressed(:char('p'), help: "policy so far") { app.page = :draft_policy }
-      if ui.is_pressed(:char('?'), help: "rules") { app.page = :rules }
-    }
-    :rules | :draft_policy => if ui.is_pressed(:enter, help: "get to work")
-        or ui.is_pressed(:escape) {
-      app.page = :scene
-    }
+  if app.page is :scene {
+    scene_keys(edit app)
+    if ui.is_pressed(:char('p'), help: "policy so far") { app.page = :draft_policy }
+    if ui.is_pressed(:char('?'), help: "rules") { app.page = :rules }
+  } else if ui.is_pressed(:enter, help: "get to work") or ui.is_pressed(:escape) {
+    app.page = :scene
   }
 
   if ui.is_pressed(:char('q'), help: "resign") { app.is_resigning = true }
