@@ -35,7 +35,7 @@ None.
 - "Nobody here remembers" appears when a forgotten ruling is dearer than any remembered one that the guest
   could cite, even if the desk can't afford it.
 - "You snatch back …" or "Nothing to take back." stays under the offers until an offer is accepted. One that's
-  over budget isn't.
+  over budget leaves it there.
 - Running out of money doesn't end the week.
 
 ### The pool
@@ -46,24 +46,25 @@ None.
 - A guest knows their own rulings, including those that they won, and the ones that they've been told. Someone
   who has walked out isn't staying, so they keep no ruling from being forgotten.
 - The Boat group is only listed while someone is aboard. A selected passenger is bracketed in their own place
-  in the list, and not under Boat. The heads in the water are those of the guests ashore.
+  in the list, and not under Boat. The heads in the water are those of the guests ashore, and the water is
+  left out on a terminal of fewer than 24 rows.
 - A refusal to board stays on the card until the selection moves or the pool is left.
+- Anyone may board while there's a seat and a ticket, and anyone may get off, which returns their ticket.
 - Reading the policy or the rules keeps the selection and the passengers. Resigning at the pool sails no boat.
-- Leaving the pool makes the day's last offer final, even if nobody comes back that evening, so `u` on a new
-  morning is refused. It's never refused at the pool.
+- `u` is never refused at the pool, and always is on a new morning, even if nobody came back the evening before.
 
 ### Challenges
 - An "earlier" ruling is one that's earlier than the challenge, so Monday's guest may cite Tuesday's.
 - A guest cites the dearest remedy that they can, and among equals the one that they heard of first.
 - The dearest winner goes first, even when money is short and that means more walkouts.
-- A winner costs the whole listed price, with no refund of what they had.
+- A winner costs the whole listed price, with no refund of what they had, and can't collect on that story again.
 - A winner who can't be paid walks out with no stars, and takes no cheaper remedy.
 - A challenge that's paid is a new ruling, and can be cited too. But the ruling behind it is always heard
   first, so that's the one that guests quote.
 - A guest whose case is one level short in all (two, if they're pushy) bluffs, until they've lost once.
   Mild guests never bluff. Nobody bluffs for a remedy that a ruling they've heard would win them, but they
   may for a dearer one.
-- The player's reply never changes a verdict, so giving in to a bluff pays nothing.
+- Giving in to a bluff pays nothing.
 - A guest who's owed what they ask for, but cites the wrong ruling, is dismissed and has lost once. If the
   player gave in, the verdict says "They're owed it, but cited the wrong ruling. No payout, and no star off."
 
@@ -74,5 +75,6 @@ None.
   A star that this minimum hides still counts if they later win something better, and the verdict that takes
   it says that they'll remember. A walkout doesn't say so.
 - Where rulings contradict each other, the policy follows the more generous, and lists who got less.
+- Head office fires a player below 2.5 stars, moves one to towels below 3.3, and adopts the policy from 4.5.
 - The week ends when Sunday's pool and last verdict have been left. Until then the policy page gives the
   rating so far, and a player who resigns is told their rating and the day that they resigned.

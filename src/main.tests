@@ -3,7 +3,7 @@ import sockets { FakeSignals }
 import system { FakeEnv, FakeLog, FakeStdin, FakeStdout }
 import tasks { Exit }
 import unix { FakeTerminal, SignalKind }
-import ./driver { ctrl_c }
+import ./driver { ctrl_c, right, screen_after }
 import ./screens { between }
 
 with Env = FakeEnv.new(),
@@ -62,6 +62,17 @@ test "a week of breakfasts ends in towels" {
 
 test "offers that were taken back leave no trace in print" {
   expect printed_after(9, "\r5u331u333qy") == printed_after(9, "\r33333qy")
+}
+
+test "the first day in README.md runs as shown" {
+  expect screen_after(9, "51111").contains("Tonight: 2 winners, $400.")
+  expect screen_after(9, "51111{right}b").contains("Tonight: no winners.")
+  expect printed_after(9, "\r51111{right}b\rqy").contains("""
+    §1  Free night for anyone, over any complaint at all.
+          See Mrs. Kowalski, Monday: “The ocean is louder than it was in the
+          brochure.”
+    §2  An apology is no longer enough for anyone.
+    """)
 }
 
 // ## Ctrl-C
