@@ -71,8 +71,9 @@ with 4.
 - **Stories** pass only when you leave the pool. Each guest then learns all that their companions knew, and
   nothing passes between boat and shore. No more than two guests sail in a day, or seven in a week.
 - **A challenger** is still staying, and cites a real ruling that reached them through other guests. They
-  win just if their case is at least as strong on every count and they got less, whatever you reply. No
-  evening ends while someone could still win, and nobody loses for a remedy that they could have won.
+  win just if their case is at least as strong on every count and they got less, whatever you reply.
+- **An evening** doesn't end while a guest who's staying has heard of a ruling that they could win with. Nobody
+  loses a challenge for a remedy that another ruling they've heard would have won them.
 - **The forecast** is exact. The guests that it picks win that evening, citing the rulings that it picks,
   and nobody else wins.
 - **Giving in** counts a star against you just if your policy didn't owe the guest that much at that moment,
@@ -90,7 +91,8 @@ with 4.
   complaints a day as the game gives them. So are the reviews, the rating, the star for an untrue excuse
   and which ending you get.
 - **Who turns up** is tested too: the aim at gaps, the groups of two or three, who bluffs, and who goes first
-  among equals. Forty seeds are compared with a record of the weeks that they've always given.
+  among equals. Forty seeds, played with no boat sailing, are compared with a record of the weeks that
+  they've always given.
 - **Starting and stopping** are tried with Ctrl-C, with signals and with no terminal, and one whole week is
   played in the built program.
 
