@@ -51,6 +51,8 @@ pub fn App.move_selection(edit self, steps: Int) {
 pub fn App.toggle_boat(edit self) {
   :pool(afternoon) = @game.scene else return
   id = @selection.guest(afternoon)
+
+  // allow(slow-guard): it only runs when the key is pressed.
   @selection.refusal = @game.toggle_boat(id)
 }
 
